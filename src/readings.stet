@@ -1,0 +1,74 @@
+// What one reader made of a page, as a list of words.
+import unicode
+
+pub type Word {
+  pub readonly text: Text,  // Exactly as the reader wrote it.
+  pub readonly key: Text,   // The same for all the ways of encoding one spelling.
+  pub readonly line: Size,  // Its line in the reader's output, counting blank ones.
+}
+
+pub type Reading {
+  pub readonly reader: Text,
+  pub readonly text: Text,
+  pub readonly words: List<Word>,
+}
+  // Only a Reading can vote, so nobody votes for a blank page.
+  claim @words.size > 0
+
+// Returns none if there's no letter or digit in the text. For a page that they can't read, readers
+// print such things as a form feed or a few specks.
+pub fn Reading.of(reader: Str, text: Str) -> Reading? {
+  claim if result is some(reading) { reading.reader == reader and reading.text == text }
+
+  var words = List<Word>()
+  for line, content in text.trim_prefix("\u{feff}").lines() {
+    for piece in split_words(content) {
+      words.push(Word { text: piece, key: unicode.nfc(piece), line })
+    }
+  }
+
+  if not words.any(word => word.has_content()) { return none }
+  Reading { reader, text, words }
+}
+
+// Readers sometimes put a space before a vowel sign. The sign stays in its letter's word, so that
+// no vote can keep one and drop the other.
+fn split_words(line: Str) -> List<Text> {
+  var words = List<Text>()
+  for piece in unicode.words(line) {
+    if starts_with_mark(piece) and not words.is_empty() {
+      words[words.size - 1].add(" {piece}")
+    } else {
+      words.push(piece)
+    }
+  }
+
+  words
+}
+
+fn starts_with_mark(piece: Str) -> Bool {
+  for c in piece.chars {
+    return unicode.category(c) is :nonspacing_mark | :spacing_mark | :enclosing_mark
+  }
+
+  false
+}
+
+// Whether it's more than punctuation or a speck.
+pub fn Word.has_content(self) -> Bool {
+  @text.chars.any(c => unicode.is_letter(c) or unicode.is_digit(c))
+}
+
+// Whether two passages have the same words, wherever their lines break.
+pub fn agree(a: [Word], b: [Word]) -> Bool {
+  claim result == (a.size == b.size and every i in 0..a.size { a[i].key == b[i].key })
+
+  if a.size != b.size { return false }
+  for i in 0..a.size {
+    if a[i].key != b[i].key { return false }
+  }
+
+  true
+}
+
+pub fn joined(words: [Word]) -> Text { words.map(word => word.text).join(" ") }
