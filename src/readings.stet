@@ -1,11 +1,14 @@
 // What one reader made of a page, as a list of words.
 import unicode
+import ./numbers
 
 pub type Word {
   pub readonly text: Text,  // Exactly as the reader wrote it.
   pub readonly key: Text,   // The same for all the ways of encoding one spelling.
   pub readonly line: Size,  // Its line in the reader's output, counting blank ones.
+  pub readonly is_number: Bool,
 }
+  claim if numbers.has_digit(@text) { @is_number }
 
 pub type Reading {
   pub readonly reader: Text,
@@ -22,8 +25,14 @@ pub fn Reading.of(reader: Str, text: Str) -> Reading? {
 
   var words = List<Word>()
   for line, content in text.trim_prefix("\u{feff}").lines() {
-    for piece in split_words(content) {
-      words.push(Word { text: piece, key: unicode.nfc(piece), line })
+    pieces = split_words(content)
+    for at, piece in pieces {
+      words.push(Word {
+        text: piece,
+        key: unicode.nfc(piece),
+        line,
+        is_number: is_number(pieces, at),
+      })
     }
   }
 
@@ -54,10 +63,19 @@ fn starts_with_mark(piece: Str) -> Bool {
   false
 }
 
-// Whether it's more than punctuation or a speck.
-pub fn Word.has_content(self) -> Bool {
-  @text.chars.any(c => unicode.is_letter(c) or unicode.is_digit(c))
+// Punctuation beside digits is part of the number, as in "१२ . ५" or "२०८० । ५".
+fn is_number(line: [Text], at: Size) -> Bool {
+  require at < line.size
+
+  if numbers.has_digit(line[at]) or numbers.is_spelled_out(line[at]) { return true }
+  neighbors = line[max(at - 1, 0)..min(at + 2, line.size)]
+  not has_letter(line[at]) and neighbors.any(piece => numbers.has_digit(piece))
 }
+
+fn has_letter(piece: Str) -> Bool { piece.chars.any(c => unicode.is_letter(c)) }
+
+// Whether it's more than punctuation or a speck.
+pub fn Word.has_content(self) -> Bool { has_letter(@text) or numbers.has_digit(@text) }
 
 // Whether two passages have the same words, wherever their lines break.
 pub fn agree(a: [Word], b: [Word]) -> Bool {

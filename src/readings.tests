@@ -30,3 +30,8 @@ test "a reading has all of its text's words, and no others" (text: Text) {
   reading = Reading.of("a", "क {text}") else panic("it has a letter")
   expect unicode.words(joined(reading.words)) == unicode.words("क {text}")
 }
+
+test "numbers are digits, number words and the punctuation beside digits" {
+  found = words_of("दर १२ . ५ वा पाँच हजार हो ।\n७ गते").filter(word => word.is_number)
+  expect joined(found) == "१२ . ५ पाँच हजार ७"
+}
