@@ -1,0 +1,56 @@
+// Compares spellings by the letters that a person sees. A conjunct with all its marks, such as
+// क्षि, is one letter, so a mark is never matched with another letter's mark.
+import unicode
+
+// The hash only guides the alignment. Votes compare the words themselves.
+pub data Letter { base: Char, hash: u64 }
+
+pub fn split(word: Str) -> List<Letter> {
+  unspaced = word.replace(" ", "")
+  unicode.graphemes(unspaced).map(cluster => {
+    var hash: u64 = 0
+    for c in cluster.chars { hash = hash *% 0x100_0000_01b3 +% u64(Int(c)) }
+    Letter { base: cluster.char_list()[0], hash }
+  })
+}
+
+// Adding, dropping or replacing a letter costs this much. Changing only its marks costs 1.
+pub const letter_cost = 2
+
+// No real word is this long, and comparing long runs of garbage in full would take minutes.
+const max_compared = 48
+
+// The edit distance. Past `max_compared` letters, only the difference in length counts.
+pub fn distance(a: [Letter], b: [Letter]) -> Int {
+  left = a.first_items(max_compared)
+  right = b.first_items(max_compared)
+  var row = [0; max_compared + 1]
+  for j in 0..=right.size { row[j] = j * letter_cost }
+  for letter in left {
+    var diagonal = row[0]
+    row[0] += letter_cost
+    for j, other in right {
+      replaced = diagonal + replacement_cost(letter, other)
+      diagonal = row[j + 1]
+      row[j + 1] = min(replaced, min(row[j], diagonal) + letter_cost)
+    }
+  }
+
+  row[right.size] + ((a.size - left.size) - (b.size - right.size)).abs() * letter_cost
+}
+
+fn replacement_cost(a: Letter, b: Letter) -> Int {
+  if a == b { 0 } else if a.base == b.base { 1 } else { letter_cost }
+}
+
+expect split("क्षेत्रीय").size == 3
+expect split("सूचन ा") == split("सूचना")
+expect distance(split("दिन"), split("दीन")) == 1
+expect distance(split("दिन"), split("किन")) == 2  // The vowel sign that they share earns nothing.
+expect distance(split("वडा"), split("डाक")) == 4
+expect distance(split("क".repeat(100)), []) == 200
+
+test "distance is symmetric, and is 0 from a word to itself" (a: Text, b: Text) {
+  expect distance(split(a), split(b)) == distance(split(b), split(a))
+  expect distance(split(a), split(a)) == 0
+}
