@@ -6,3 +6,24 @@ pub fn readings_of(texts: [Str]) -> List<Reading> {
     Reading.of(["a", "b", "c"][i], texts[i]) else panic("a test's reading is blank")
   })
 }
+
+// A few words that resemble one another, so that generated readings overlap.
+pub table Token | text: Str {
+  day           | "दिन"
+  poor          | "दीन"
+  within        | "भित्र"
+  run_together  | "दिनभित्र"
+  office        | "कार्यालय"
+  fifteen       | "१५"
+  sixteen       | "१६"
+  five          | "पाँच"
+  danda         | "।"
+  line_break    | "\n"
+}
+
+// Leaves out those that are blank, and any after the third.
+pub fn generated_readings(outputs: [List<Token>]) -> List<Reading> {
+  texts = outputs.map(tokens => tokens.map(token => token.text).join(" "))
+  readable = texts.filter(text => Reading.of("", text) is not none)
+  readings_of(readable.first_items(3).map(text => text[..]))
+}

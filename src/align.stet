@@ -1,0 +1,150 @@
+// Lines readings up side by side, in columns of words that stand for the same place on the page.
+//
+// The whole page is aligned at once, since readers don't always break lines in the same places.
+// Lines guide it through the cost of a gap, which is lowest for one that covers whole lines.
+import ./letters { Letter }
+import ./readings { Reading }
+
+// One reader's part of a column. It has no words where that reader left something out.
+pub data Cell { word_count: Size = 0, letters: List<Letter> = [] }
+
+pub data Column { cells: List<Cell>, starts_line: Bool }
+
+// Each column has a cell for each reading, and each reading's words appear once, in order.
+pub fn columns(all: [Reading]) -> List<Column> {
+  var aligned = List<Column>()
+  for width, reading in all {
+    added = columns_of(reading)
+    aligned = merge(aligned, width, added, cheapest_steps(aligned, added))
+  }
+
+  aligned
+}
+
+fn columns_of(reading: Reading) -> List<Column> {
+  words = reading.words
+  List.filled_by(words.size, at => Column {
+    cells: [Cell { word_count: 1, letters: letters.split(words[at].key) }],
+    starts_line: at == 0 or words[at - 1].line != words[at].line,
+  })
+}
+
+// Which side gives the next column: the readings aligned so far, the one being added, or both.
+type Step = both | left | right
+
+fn merge(left: [Column], width: Size, right: [Column], steps: [Step]) -> List<Column> {
+  left_gap = Column { cells: List.filled(width, Cell {}), starts_line: false }
+  right_gap = Column { cells: [Cell {}], starts_line: false }
+  var merged = List<Column>(), i = 0, j = 0
+  for step in steps {
+    a = if step is :right { left_gap } else { left[i] }
+    b = if step is :left { right_gap } else { right[j] }
+    merged.push(Column { cells: a.cells + b.cells, starts_line: a.starts_line or b.starts_line })
+    if step is not :right { i += 1 }
+    if step is not :left { j += 1 }
+  }
+
+  merged
+}
+
+// One or two unrelated words are cheaper to pair than to skip, so they count as misread. A longer
+// run is cheaper to skip, so it counts as text that only one side has.
+const near_miss_cost = 4
+const unrelated_cost = 16
+const skip_cost = 6
+const line_edge_cost = 2
+const mid_line_edge_cost = 4
+
+fn pairing_cost(column: Column, word: [Letter]) -> Int {
+  var cheapest = unrelated_cost
+  for cell in column.cells {
+    if cell.letters.is_empty() { continue }
+    distance = letters.distance(cell.letters, word)
+    if distance == 0 { return 0 }
+    farthest = max(cell.letters.size, word.size) * letters.letter_cost
+    cheapest =
+      min(cheapest, near_miss_cost + (unrelated_cost - near_miss_cost) * distance / farthest)
+  }
+
+  cheapest
+}
+
+// The cost of starting or ending a gap just before this column.
+fn edge_cost(side: [Column], at: Int) -> Int {
+  if at == side.size or side[at].starts_line { line_edge_cost } else { mid_line_edge_cost }
+}
+
+// The cheapest ways to align two prefixes: with any gap closed, or with one open on either side.
+data Costs { closed: Int, left: Int, right: Int }
+
+// How those were reached.
+data Trail { last: Step, extends_left: Bool, extends_right: Bool }
+
+const impossible = 1 << 60
+
+// Gotoh's algorithm.
+fn cheapest_steps(left: [Column], right: [Column]) -> List<Step> {
+  var trails = List<Trail>()
+  var above = List<Costs>()
+  for i in 0..=left.size {
+    var row = List<Costs>()
+    for j in 0..=right.size {
+      var costs = Costs { closed: impossible, left: impossible, right: impossible }
+      var trail = Trail { last: :both, extends_left: false, extends_right: false }
+      if i == 0 and j == 0 { costs.closed = 0 }
+      if i > 0 and j > 0 {
+        costs.closed =
+          above[j - 1].closed + pairing_cost(left[i - 1], right[j - 1].cells[0].letters)
+      }
+
+      if i > 0 {
+        opened = above[j].closed + edge_cost(left, i - 1)
+        trail.extends_left = above[j].left <= opened
+        costs.left = min(above[j].left, opened) + skip_cost
+        if costs.left + edge_cost(left, i) < costs.closed {
+          costs.closed = costs.left + edge_cost(left, i)
+          trail.last = :left
+        }
+      }
+
+      if j > 0 {
+        opened = row[j - 1].closed + edge_cost(right, j - 1)
+        trail.extends_right = row[j - 1].right <= opened
+        costs.right = min(row[j - 1].right, opened) + skip_cost
+        if costs.right + edge_cost(right, j) < costs.closed {
+          costs.closed = costs.right + edge_cost(right, j)
+          trail.last = :right
+        }
+      }
+
+      row.push(costs)
+      trails.push(trail)
+    }
+
+    above = row
+  }
+
+  trace_back(trails, left.size, right.size)
+}
+
+fn trace_back(trails: [Trail], left_size: Size, right_size: Size) -> List<Step> {
+  var steps = List<Step>(), i: Int = left_size, j: Int = right_size
+  var open_gap: Step? = none
+  while i > 0 or j > 0 {
+    trail = trails[i * (right_size + 1) + j]
+    step = open_gap else trail.last
+    is_extended = match step {
+      :both => false
+      :left => trail.extends_left
+      :right => trail.extends_right
+    }
+
+    open_gap = if is_extended { step } else { none }
+    steps.push(step)
+    if step is not :right { i -= 1 }
+    if step is not :left { j -= 1 }
+  }
+
+  steps.reverse()
+  steps
+}
