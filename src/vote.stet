@@ -1,0 +1,40 @@
+// The vote on one stretch. It takes each reader's version, in the order that they were listed.
+import ./readings { Word, agree }
+
+// Why the clerk is asked.
+pub table Doubt | explanation: Str {
+  unchecked     | "only one reader could read this page"
+  number        | "the readers disagree about a number"
+  no_majority   | "no reading has a majority"
+  left_out      | "only one reader found these words"
+}
+
+pub fn doubt(versions: [List<Word>]) -> Doubt? {
+  if versions.size < 2 { return :unchecked }
+  if versions.all(version => agree(version, versions[0])) { return none }
+  if versions.any(version => version.any(word => word.is_number)) { return :number }
+  winner = majority(versions) else return :no_majority
+
+  // Two readers often miss the same faint line, so their silence only outvotes specks.
+  has_content = versions.any(version => version.any(word => word.has_content()))
+  if versions[winner].is_empty() and has_content { :left_out } else { none }
+}
+
+// The reader whose version is used, unless the clerk chooses another. With no majority, it's the
+// first that has any words.
+pub fn best(versions: [List<Word>]) -> Size {
+  require versions.size > 0
+
+  // If they were all empty, they'd be a majority.
+  majority(versions)
+    else versions.find_where(version => not version.is_empty())
+    else panic("a stretch with no majority has words")
+}
+
+fn majority(versions: [List<Word>]) -> Size? {
+  for reader, version in versions {
+    if versions.count(other => agree(other, version)) * 2 > versions.size { return reader }
+  }
+
+  none
+}
