@@ -2,6 +2,7 @@
 //
 // The whole page is aligned at once, since readers don't always break lines in the same places.
 // Lines guide it through the cost of a gap, which is lowest for one that covers whole lines.
+import diff
 import ./letters { Letter }
 import ./readings { Reading }
 
@@ -12,13 +13,37 @@ pub data Column { cells: List<Cell>, starts_line: Bool }
 
 // Each column has a cell for each reading, and each reading's words appear once, in order.
 pub fn columns(all: [Reading]) -> List<Column> {
+  order = closest_first(all)
   var aligned = List<Column>()
-  for width, reading in all {
-    added = columns_of(reading)
+  for width, reader in order {
+    added = columns_of(all[reader])
     aligned = merge(aligned, width, added, cheapest_steps(aligned, added))
   }
 
+  for edit column in aligned {
+    cells = copy column.cells
+    for at, reader in order { column.cells[reader] = cells[at] }
+  }
+
   aligned
+}
+
+// The first two are aligned for good before the third is seen. If a poor reading were one of them,
+// it could pull apart two that agree.
+fn closest_first(all: [Reading]) -> List<Size> {
+  keys = all.map(reading => reading.words.map(word => word.key))
+  var pairs = List<(Size, Size)>()
+  for j in 0..all.size {
+    for i in 0..j { pairs.push((i, j)) }
+  }
+
+  var order = List<Size>()
+  closest = pairs.min_by(
+    ((i, j)) => diff.items(keys[i], keys[j]).count(change => change is not :same(_, _))
+  )
+  if closest is some((i, j)) { order.extend([i, j]) }
+  for reader in 0..all.size { order.push_unique(reader) }
+  order
 }
 
 fn columns_of(reading: Reading) -> List<Column> {
@@ -47,32 +72,39 @@ fn merge(left: [Column], width: Size, right: [Column], steps: [Step]) -> List<Co
   merged
 }
 
-// One or two unrelated words are cheaper to pair than to skip, so they count as misread. A longer
-// run is cheaper to skip, so it counts as text that only one side has.
-const near_miss_cost = 4
-const unrelated_cost = 16
-const skip_cost = 6
-const line_edge_cost = 2
+// A few unrelated words are cheaper to pair than to skip, so they count as misread. A whole line or
+// a long run is cheaper to skip, so it counts as text that only one side has.
+const near_miss_cost = 2
+const unrelated_cost = 17
+const line_mismatch_cost = 3
+const skip_cost = 7
+const line_edge_cost = 1
+const splitting_edge_cost = 2  // Whole lines of one side, inside a line of the other.
 const mid_line_edge_cost = 4
 
-fn pairing_cost(column: Column, word: [Letter]) -> Int {
+fn pairing_cost(column: Column, added: Column) -> Int {
+  word = added.cells[0].letters
   var cheapest = unrelated_cost
   for cell in column.cells {
     if cell.letters.is_empty() { continue }
     distance = letters.distance(cell.letters, word)
     if distance == 0 { return 0 }
     farthest = max(cell.letters.size, word.size) * letters.letter_cost
+    if distance * 4 >= farthest * 3 { continue }  // Any two words may be this alike by chance.
     cheapest =
       min(cheapest, near_miss_cost + (unrelated_cost - near_miss_cost) * distance / farthest)
   }
 
-  cheapest
+  cheapest + if column.starts_line == added.starts_line { 0 } else { line_mismatch_cost }
 }
 
-// The cost of starting or ending a gap just before this column.
-fn edge_cost(side: [Column], at: Int) -> Int {
-  if at == side.size or side[at].starts_line { line_edge_cost } else { mid_line_edge_cost }
+// The cost of starting or ending a run of skipped columns at this place on each side.
+fn edge_cost(skipped: [Column], at: Int, other: [Column], other_at: Int) -> Int {
+  if not is_between_lines(skipped, at) { return mid_line_edge_cost }
+  if is_between_lines(other, other_at) { line_edge_cost } else { splitting_edge_cost }
 }
+
+fn is_between_lines(side: [Column], at: Int) -> Bool { at == side.size or side[at].starts_line }
 
 // The cheapest ways to align two prefixes: with any gap closed, or with one open on either side.
 data Costs { closed: Int, left: Int, right: Int }
@@ -93,26 +125,27 @@ fn cheapest_steps(left: [Column], right: [Column]) -> List<Step> {
       var trail = Trail { last: :both, extends_left: false, extends_right: false }
       if i == 0 and j == 0 { costs.closed = 0 }
       if i > 0 and j > 0 {
-        costs.closed =
-          above[j - 1].closed + pairing_cost(left[i - 1], right[j - 1].cells[0].letters)
+        costs.closed = above[j - 1].closed + pairing_cost(left[i - 1], right[j - 1])
       }
 
       if i > 0 {
-        opened = above[j].closed + edge_cost(left, i - 1)
+        opened = above[j].closed + edge_cost(left, i - 1, right, j)
         trail.extends_left = above[j].left <= opened
         costs.left = min(above[j].left, opened) + skip_cost
-        if costs.left + edge_cost(left, i) < costs.closed {
-          costs.closed = costs.left + edge_cost(left, i)
+        closed = costs.left + edge_cost(left, i, right, j)
+        if closed < costs.closed {
+          costs.closed = closed
           trail.last = :left
         }
       }
 
       if j > 0 {
-        opened = row[j - 1].closed + edge_cost(right, j - 1)
+        opened = row[j - 1].closed + edge_cost(right, j - 1, left, i)
         trail.extends_right = row[j - 1].right <= opened
         costs.right = min(row[j - 1].right, opened) + skip_cost
-        if costs.right + edge_cost(right, j) < costs.closed {
-          costs.closed = costs.right + edge_cost(right, j)
+        closed = costs.right + edge_cost(right, j, left, i)
+        if closed < costs.closed {
+          costs.closed = closed
           trail.last = :right
         }
       }

@@ -28,6 +28,11 @@ test "a line that's left out is one gap, even among lines that are alike" {
   expect aligned(["क ख\nग ख", "क ख"])[1] == "क ख _ _"
 }
 
+test "a word at the end of a line isn't paired with the start of one that's left out" {
+  found = aligned(["प्रशासन कार्यालय\nक", "प्रशासनकार्यालय\nसबैलाई जानकारी गराइन्छ\nक"])
+  expect found[0] == "प्रशासन कार्यालय _ _ _ क"
+}
+
 test "lines may break in different places" {
   expect aligned(["क ख\nग घ", "क\nख ग\nघ"]) == ["क ख ग घ", "क ख ग घ"]
 }
@@ -50,24 +55,22 @@ test "every word is in a column, and no column is empty" (outputs: List<List<Tok
 fn slow_cheapest(left: [Column], right: [Column], i: Int, j: Int) -> Int {
   var costs = List<Int>()
   if i < left.size and j < right.size {
-    costs.push(
-      pairing_cost(left[i], right[j].cells[0].letters) + slow_cheapest(left, right, i + 1, j + 1)
-    )
+    costs.push(pairing_cost(left[i], right[j]) + slow_cheapest(left, right, i + 1, j + 1))
   }
 
   for end in i + 1..=left.size {
-    costs.push(gap_cost(left, i, end) + slow_cheapest(left, right, end, j))
+    costs.push(gap_cost(left, i, end, right, j) + slow_cheapest(left, right, end, j))
   }
 
   for end in j + 1..=right.size {
-    costs.push(gap_cost(right, j, end) + slow_cheapest(left, right, i, end))
+    costs.push(gap_cost(right, j, end, left, i) + slow_cheapest(left, right, i, end))
   }
 
   costs.min() else 0
 }
 
-fn gap_cost(side: [Column], start: Int, end: Int) -> Int {
-  edge_cost(side, start) + (end - start) * skip_cost + edge_cost(side, end)
+fn gap_cost(side: [Column], start: Int, end: Int, other: [Column], at: Int) -> Int {
+  edge_cost(side, start, other, at) + (end - start) * skip_cost + edge_cost(side, end, other, at)
 }
 
 test "no alignment is cheaper than the one that's found" (a: [Token; 5], b: [Token; 4]) {
@@ -77,11 +80,9 @@ test "no alignment is cheaper than the one that's found" (a: [Token; 5], b: [Tok
   var cost = 0, i = 0, j = 0
   for run in cheapest_steps(left, right).chunks_by(step => step) {
     match run[0] {
-      :both => for k in 0..run.size {
-        cost += pairing_cost(left[i + k], right[j + k].cells[0].letters)
-      }
-      :left => cost += gap_cost(left, i, i + run.size)
-      :right => cost += gap_cost(right, j, j + run.size)
+      :both => for k in 0..run.size { cost += pairing_cost(left[i + k], right[j + k]) }
+      :left => cost += gap_cost(left, i, i + run.size, right, j)
+      :right => cost += gap_cost(right, j, j + run.size, left, i)
     }
 
     if run[0] is not :right { i += run.size }

@@ -1,3 +1,4 @@
+import ./page { Page }
 import ./readings { Reading }
 
 // The readers are called a, b and c.
@@ -5,6 +6,10 @@ pub fn readings_of(texts: [Str]) -> List<Reading> {
   List.filled_by(texts.size, i => {
     Reading.of(["a", "b", "c"][i], texts[i]) else panic("a test's reading is blank")
   })
+}
+
+pub fn page_of(texts: [Str]) -> Page {
+  Page.combine(readings_of(texts)) else panic("a test's page has no readings")
 }
 
 // A few words that resemble one another, so that generated readings overlap.

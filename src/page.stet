@@ -1,0 +1,78 @@
+// One page: its readings, how they line up, and what the clerk has decided.
+import ./readings { Reading, Word }
+import ./stretches { Cut }
+import ./vote { Doubt }
+
+pub type Page {
+  pub readonly readings: List<Reading>,
+  pub readonly cuts: List<Cut>,
+  // For each stretch, the reader whose version the clerk chose.
+  pub readonly answers: List<Size?>,
+}
+  claim is_consistent(@readings, @cuts, @answers)
+
+// The cuts go from the start of each reading to its end, so that no word escapes the vote.
+fn is_consistent(all: [Reading], cuts: [Cut], answers: [Size?]) -> Bool {
+  all.size > 0
+    and cuts.size - 1 == answers.size
+    and cuts.all(cut => cut.size == all.size)
+    and answers.all(answer => answer is not some(reader) or reader < all.size)
+    and every reader in 0..all.size {
+      cuts[0][reader] == 0
+        and cuts[answers.size][reader] == all[reader].words.size
+        and every at in 0..answers.size {
+          cuts[at][reader] <= cuts[at + 1][reader] <= all[reader].words.size
+        }
+    }
+}
+
+// Returns none if the parts don't fit together.
+pub fn Page.of(all: [Reading], cuts: [Cut], answers: [Size?]) -> Page? {
+  if not is_consistent(all, cuts, answers) { return none }
+  Page { readings: all, cuts, answers }
+}
+
+// Returns none if there are no readings.
+pub fn Page.combine(all: [Reading]) -> Page? {
+  if all.is_empty() { return none }
+  cuts = stretches.cuts(all)
+  Page.of(all, cuts, List.filled(cuts.size - 1, none)) else panic("the cuts cover the readings")
+}
+
+pub fn Page.stretch_count(self) -> Size { @answers.size }
+
+pub fn Page.versions(self, stretch: Size) -> List<List<Word>> {
+  require stretch < @stretch_count()
+
+  stretches.versions(@readings, @cuts[stretch], @cuts[stretch + 1])
+}
+
+// Whether or not the clerk has answered it.
+pub fn Page.doubt(self, stretch: Size) -> Doubt? {
+  require stretch < @stretch_count()
+
+  vote.doubt(@versions(stretch))
+}
+
+// The stretches that still need the clerk.
+pub fn Page.open_doubts(self) -> List<Size> {
+  var open = List<Size>()
+  for stretch, answer in @answers {
+    if answer is none and @doubt(stretch) is not none { open.push(stretch) }
+  }
+
+  open
+}
+
+// The reader whose version goes in the transcription.
+pub fn Page.chosen(self, stretch: Size) -> Size {
+  require stretch < @stretch_count()
+
+  @answers[stretch] else vote.best(@versions(stretch))
+}
+
+pub fn Page.answer(edit self, stretch: Size, reader: Size) {
+  require stretch < @stretch_count() and reader < @readings.size
+
+  @answers[stretch] = reader
+}

@@ -1,0 +1,31 @@
+import ./helpers { Token, generated_readings, page_of }
+
+test "there's no page without a reading" { expect Page.combine([]) is none }
+
+test "an answer settles its own doubt and no other" {
+  var page = page_of(["१५ दिन ३", "१६ दिन ४", "१५ दिन ३"])
+  expect page.open_doubts() == [0, 2] and page.chosen(0) == 0
+  page.answer(0, 1)
+  expect page.open_doubts() == [2] and page.chosen(0) == 1
+}
+
+test "cuts that skip words, and answers from nobody, are refused" {
+  all = page_of(["क ख", "क ग"]).readings
+  expect Page.of(all, [[0, 0], [1, 1], [2, 2]], [none, 1]) is not none
+  expect Page.of(all, [[0, 0], [1, 1], [2, 2]], [none, 2]) is none
+  expect Page.of(all, [[0, 0], [1, 1]], [none]) is none
+  expect Page.of(all, [[1, 1], [2, 2]], [none]) is none
+  expect Page.of(all, [[0, 0], [2, 1], [1, 1], [2, 2]], [none, none, none]) is none
+  expect Page.of(all, [], []) is none
+}
+
+test "with nothing to ask, all readers have the same numbers in the same order" (
+  outputs: List<List<Token>>,
+) {
+  page = Page.combine(generated_readings(outputs)) else return
+  numbers = page.readings.map(reading => {
+    reading.text.words().filter(word => word is "१५" | "१६" | "पाँच").join(" ")
+  })
+
+  if numbers.any(each => each != numbers[0]) { expect not page.open_doubts().is_empty() }
+}

@@ -1,0 +1,47 @@
+// The list of doubtful passages, as the clerk reads it.
+import printf
+import ./page { Page }
+import ./readings { joined }
+import ./transcript { Placed, Transcript }
+
+const context_words = 4
+
+pub fn doubt_list(page: Page) -> Text {
+  transcript = Transcript.of(page)
+  open = page.open_doubts()
+  var list = "{summary(page)}\n"
+  for stretch in open { list.add("\n{passage(page, transcript, stretch)}") }
+  list
+}
+
+pub fn summary(page: Page) -> Text {
+  readers = page.readings.map(reading => reading.reader).join(", ")
+  count = page.open_doubts().size.with_noun("doubtful passage", "doubtful passages")
+  "{count}, read by {readers}"
+}
+
+// Where the doubt is, why it's there, and what each reader has, numbered from 1.
+pub fn passage(page: Page, transcript: Transcript, stretch: Size) -> Text {
+  doubt = page.doubt(stretch) else panic("only a doubtful stretch is shown")
+  start = transcript.starts[stretch]
+  end = transcript.starts[stretch + 1]
+  before = transcript.words[..start].last_items(context_words)
+  after = transcript.words[end..].first_items(context_words)
+  line = if start < end { transcript.words[start].line } else { before.last()?.line else 1 }
+
+  var shown = "Line {line}: {doubt.explanation}\n"
+  context = "{words_text(before)} [?] {words_text(after)}"
+  shown.add(indented(context.trim()))
+  for reader, version in page.versions(stretch) {
+    text = if version.is_empty() { "(nothing)" } else { joined(version) }
+    use = if reader == page.chosen(stretch) { "*" } else { " " }
+    shown.add(indented("{use}{reader + 1}) {page.readings[reader].reader}: {text}"))
+  }
+
+  shown
+}
+
+fn words_text(words: [Placed]) -> Text { words.map(word => word.text).join(" ") }
+
+// A reader's output mustn't be able to control the clerk's terminal.
+fn indented(line: Str) -> Text { "  {printf.replace_control_chars(line)}\n" }

@@ -1,0 +1,43 @@
+import ./helpers { Token, generated_readings, page_of }
+
+test "a passage shows its place, every reading, and which one is in use" {
+  page = page_of([
+    "सूचना\nयो मितिले १६ दिन भित्र निवेदन दिनु होला",
+    "सूचना\nयो मितिले १५ दिन भित्र निवेदन दिनु होला\nप्रमुख अधिकारी",
+    "सूचना\nयो मितिले १५ दीन भित्र निवेदन दिनु होला",
+  ])
+
+  expect doubt_list(page) == """
+    2 doubtful passages, read by a, b, c
+
+    Line 2: the readers disagree about a number
+      सूचना यो मितिले [?] दिन भित्र निवेदन दिनु
+       1) a: १६
+      *2) b: १५
+       3) c: १५
+
+    Line 2: only one reader found these words
+      भित्र निवेदन दिनु होला [?]
+      *1) a: (nothing)
+       2) b: प्रमुख अधिकारी
+       3) c: (nothing)
+
+    """
+}
+
+test "a page with no doubts says so" {
+  expect doubt_list(page_of(["क", "क"])) == "0 doubtful passages, read by a, b\n"
+}
+
+test "control characters are replaced, but the joiners that Nepali needs aren't" {
+  list = doubt_list(page_of(["गर्\u{200d}यो\u{1b}[2J"]))
+  expect list.contains("गर्\u{200d}यो\u{fffd}[2J")
+}
+
+test "every reader has a row in every passage" (outputs: List<List<Token>>) {
+  page = Page.combine(generated_readings(outputs)) else return
+  list = doubt_list(page)
+  for reading in page.readings {
+    expect list.count(") {reading.reader}: ") == page.open_doubts().size
+  }
+}

@@ -1,0 +1,61 @@
+import ./helpers { Token, generated_readings, page_of }
+
+fn combined(texts: [Str]) -> Text { Transcript.of(page_of(texts)).text() }
+
+test "three flawed readings make one good one" {
+  page = page_of([
+    "जील्ला प्रशासन कार्यालय\n\nनागरिकता लिन आउनुहोस् ।",
+    "जिल्ला प्रशासनकार्यालय\n\nसबैलाई जानकारी गराइन्छ\nनागरिकता लीन आउनुहोस् ।",
+    "| जिल्ला प्रशासन कार्यालय\n\nसबैलाई जानकारी गराइन्छ\nनागरिकता लिन आउनुहोस्।",
+  ])
+
+  expect page.open_doubts().is_empty()
+  expect Transcript.of(page).text()
+    == "जिल्ला प्रशासन कार्यालय\n\nसबैलाई जानकारी गराइन्छ\nनागरिकता लिन आउनुहोस् ।\n"
+}
+
+test "a missed word or a speck at the start of a line doesn't move its break" {
+  whole = "क ख\nग घ"
+  expect combined([each("क ख\nघ", "क ख\n| ग घ", "क ख\n~\nग घ"), whole, whole]) == "क ख\nग घ\n"
+}
+
+test "lines break where the first reader breaks them" {
+  expect combined(["\n\nक\nख ग\n\n\n\nघ\n\n", "क ख\nग घ"]) == "क\nख ग\n\nघ\n"
+}
+
+test "text that each reader puts in a different place goes to the clerk" {
+  p = "जिल्ला प्रशासन कार्यालय\n"
+  q = "सबैलाई जानकारी गराइन्छ भनी लेखिएको\n"
+  r = "नागरिकता लिन तुरुन्त यहाँ आउनुहोस्\n"
+  page = page_of([p + q + r, q + p + r, q + r + p])
+  expect page.open_doubts().any(at => page.versions(at).any(words => words.size == 3))
+}
+
+test "every word comes from a reader, whatever the clerk answers" (
+  outputs: List<List<Token>>,
+  answers: List<u8>,
+) {
+  var page = Page.combine(generated_readings(outputs)) else return
+  for at, stretch in page.open_doubts().first_items(answers.size) {
+    page.answer(stretch, Int(answers[at]) % page.readings.size)
+  }
+
+  for word in Transcript.of(page).text().words() {
+    expect page.readings.any(reading => reading.text.words().has(word))
+  }
+}
+
+test "if two readers agree on the whole page, that's the result" (
+  right: List<Token>,
+  wrong: List<Token>,
+) {
+  all = generated_readings(each([wrong, right, right], [right, wrong, right]))
+  if all.size < 3 { return }
+  page = Page.combine(all) else panic("it has readings")
+  expect Transcript.of(page).text().words().list() == all[2].text.words().list()
+}
+
+test "a poor first reading doesn't pull apart two that agree" {
+  right = "दिन दिनभित्र\nदिनभित्र\n"
+  expect combined(["दिन कार्यालय दिनभित्र दिनभित्र दिनभित्र १६", right, right]).words().count() == 3
+}
