@@ -1,0 +1,84 @@
+// The output folder. For a scan called NAME, it has text/NAME.txt, doubts/NAME.txt and
+// records/NAME.json. Several runs may use it at once.
+import io
+import ./page { Page }
+import ./readers
+import ./record { Record }
+import ./report
+import ./transcript { Transcript }
+
+pub type Folder { top: Path }
+
+pub table Conflict | message: Str {
+  damaged          | "its record is damaged, so remove that from records/ to read it again"
+  other_scan       | "the folder has a different scan of that name, so rename this one"
+}
+
+pub fn Folder.create(top: Path) -> Folder {
+  io.make_folders("{top}/text")
+  io.make_folders("{top}/doubts")
+  io.make_folders("{top}/records")
+  Folder { top }
+}
+
+fn Folder.text_path(self, name: Str) -> Path { "{@top}/text/{name}.txt" }
+fn Folder.doubts_path(self, name: Str) -> Path { "{@top}/doubts/{name}.txt" }
+fn Folder.record_path(self, name: Str) -> Path { "{@top}/records/{name}.json" }
+
+// It's only held while files are written, and never while a reader or the clerk is at work.
+fn Folder.lock(self) -> io.Lock { io.lock("{@top}/") }
+
+pub fn Folder.load(self, name: Str) -> Record? {
+  bytes = io.read(@record_path(name)) catch io.Error { reason: :missing, .. } { return none }
+  Record.decode(bytes) else fail Conflict.damaged
+}
+
+// Returns what's known about this very scan, and puts back its files if they're missing.
+pub fn Folder.find(self, name: Str, scan_sha256: Str) -> Page? {
+  _lock = @lock()
+  page = try @page_for(name, scan_sha256)
+  if not io.exists(@text_path(name)) { io.save(@text_path(name), Transcript.of(page).text()) }
+  if not io.exists(@doubts_path(name)) { io.save(@doubts_path(name), report.doubt_list(page)) }
+  page
+}
+
+fn Folder.page_for(self, name: Str, scan_sha256: Str) -> Page? {
+  record = try @load(name)
+  if record.scan_sha256 != scan_sha256 { fail Conflict.other_scan }
+  record.page
+}
+
+// Whether failures left it short of readings. Once the clerk has begun on it, it stays as it is.
+pub fn needs_rereading(page: Page) -> Bool {
+  readers.wanted(page.readings) > 0 and page.answers.all(answer => answer is none)
+}
+
+fn may_replace(earlier: Page, page: Page) -> Bool {
+  claim if result {
+    every answer in earlier.answers { answer is none }
+  }
+
+  is_better = readers.wanted(page.readings) == 0 or page.readings.size > earlier.readings.size
+  needs_rereading(earlier) and is_better
+}
+
+// Saves a page that has just been read, unless the one that's there should stay. Returns the one
+// that's kept.
+pub fn Folder.add(self, name: Str, record: Record) -> Page {
+  _lock = @lock()
+  if @page_for(name, record.scan_sha256) is some(earlier)
+      and not may_replace(earlier, record.page) {
+    return earlier
+  }
+
+  @save(name, record)
+  record.page
+}
+
+// After a crash partway through, the old record stands and the work is done again. The text goes
+// first, so that an old text is never left beside a list that says it has no doubts.
+fn Folder.save(self, name: Str, record: Record) {
+  io.save(@text_path(name), Transcript.of(record.page).text())
+  io.save(@doubts_path(name), report.doubt_list(record.page))
+  io.save(@record_path(name), record.encode())
+}

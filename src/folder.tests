@@ -1,0 +1,55 @@
+import system { FakeDisk }
+import ./helpers { page_of }
+
+with Fs, Disk, FileInfo, FileControl = FakeDisk.new()
+
+fn record_of(texts: [Str]) -> Record { Record { scan_sha256: "00", page: page_of(texts) } }
+
+test "a page is saved with its text and its doubts" {
+  out = Folder.create("out")
+  expect out.find("p", "00") is none
+  page = out.add("p", record_of(["क", "क"]))
+  expect out.find("p", "00") == page
+  expect io.read_text("out/text/p.txt") == "क\n"
+  expect io.read_text("out/doubts/p.txt") == "0 doubtful passages, read by a, b\n"
+}
+
+test "a text that was removed is put back, and one that was edited is left alone" {
+  out = Folder.create("out")
+  _ = out.add("p", record_of(["क", "क"]))
+  io.remove("out/text/p.txt")
+  _ = out.find("p", "00")
+  expect io.read_text("out/text/p.txt") == "क\n"
+  io.save("out/text/p.txt", "edited")
+  _ = out.find("p", "00")
+  expect io.read_text("out/text/p.txt") == "edited"
+}
+
+test "a page is only replaced if it was short of readings, and now has more" {
+  out = Folder.create("out")
+  _ = out.add("p", record_of(["क", "ख"]))
+  expect out.add("p", record_of(["ग"])) == page_of(["क", "ख"])
+  expect out.add("p", record_of(["क", "ख", "ख"])) == page_of(["क", "ख", "ख"])
+  expect out.add("p", record_of(["ग", "ग"])) == page_of(["क", "ख", "ख"])
+}
+
+test "a page that the clerk has answered is never replaced" {
+  out = Folder.create("out")
+  var answered = record_of(["क", "ख"])
+  answered.page.answer(0, 1)
+  _ = out.add("p", answered)
+  expect out.add("p", record_of(["क", "ख", "क"])) == answered.page
+}
+
+test "another scan of the same name, or a damaged record, isn't overwritten" {
+  out = Folder.create("out")
+  _ = out.add("p", record_of(["क"]))
+  expect out.add("p", Record {
+    ..record_of(["ख", "ख"]),
+    scan_sha256: "11",
+  }) fails Conflict.other_scan
+
+  io.save("out/records/p.json", "[")
+  expect out.add("p", record_of(["ख", "ख"])) fails Conflict.damaged
+  expect io.read_text("out/text/p.txt") == "क\n"
+}
