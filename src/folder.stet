@@ -45,6 +45,9 @@ pub fn Folder.find(self, name: Str, scan_sha256: Str) -> Page? {
 fn Folder.page_for(self, name: Str, scan_sha256: Str) -> Page? {
   record = try @load(name)
   if record.scan_sha256 != scan_sha256 { fail Conflict.other_scan }
+
+  // The run that wrote it may have been stopped before its sync.
+  io.sync_parent(@record_path(name))
   record.page
 }
 

@@ -1,4 +1,5 @@
-// The list of doubtful passages, as the clerk reads it.
+// What the clerk reads: the list of doubtful passages, and messages about problems.
+import io
 import printf
 import ./page { Page }
 import ./readings { joined }
@@ -45,3 +46,7 @@ fn words_text(words: [Placed]) -> Text { words.map(word => word.text).join(" ") 
 
 // A reader's output mustn't be able to control the clerk's terminal.
 fn indented(line: Str) -> Text { "  {printf.replace_control_chars(line)}\n" }
+
+pub fn problem(subject: Str, message: Str) {
+  io.print_error(printf.replace_control_chars("three-readings: {subject}: {message}"))
+}

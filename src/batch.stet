@@ -1,0 +1,59 @@
+// The `read` command: takes each scan through the readers and the vote, into the output folder.
+import codec
+import io
+import printf
+import sha256
+import system
+import tasks
+import ./folder { Conflict, Folder }
+import ./page { Page }
+import ./readers { Limits, Reader }
+import ./record { Record }
+import ./report
+
+pub data Batch { out: Folder, readers: List<Reader>, limits: Limits }
+
+data Unread {}
+
+// Returns whether every page is finished. One that fails doesn't stop the others.
+pub fn Batch.run(self, scans: [Path], jobs: Int) -> Bool {
+  tasks.map(scans, max_tasks: jobs, scan => @read_and_report(scan)).all(is_done => is_done)
+}
+
+fn Batch.read_and_report(self, scan: Path) -> Bool {
+  page = @read(scan) catch e {
+    report.problem(scan.display(), match e {
+      Unread(_) => "no reader could read it"
+      Conflict(conflict) => conflict.message
+      io.Error(cause) => "{cause}"
+    })
+
+    return false
+  }
+
+  Console.print(printf.replace_control_chars("{scan.display()}: {report.summary(page)}"))
+  @is_finished(page)
+}
+
+// False if a reader failed, and another try might get the vote that the page lacks.
+fn Batch.is_finished(self, page: Page) -> Bool {
+  not folder.needs_rereading(page) or page.readings.size >= @readers.size
+}
+
+fn Batch.read(self, scan: Path) -> Page {
+  image = io.read(scan)
+  file_name = scan.name() else fail io.error(scan, :not_file)
+  name = system.decode_file_name(file_name.bytes)
+  scan_sha256 = codec.hex(sha256.sha256(image))
+
+  earlier = @out.find(name, scan_sha256)
+  if earlier is some(page) and @is_finished(page) { return page }
+
+  gathered = readers.gather(@readers, image, @limits)
+  for failure in gathered.failures {
+    report.problem(scan.display(), "{failure.reader} has no vote: {failure.reason}")
+  }
+
+  page = Page.combine(gathered.readings) else return earlier else fail Unread {}
+  @out.add(name, Record { scan_sha256, page })
+}
