@@ -12,6 +12,7 @@ pub type Folder { top: Path }
 pub table Conflict | message: Str {
   damaged          | "its record is damaged, so remove that from records/ to read it again"
   other_scan       | "the folder has a different scan of that name, so rename this one"
+  changed          | "someone else has changed this page meanwhile"
 }
 
 pub fn Folder.create(top: Path) -> Folder {
@@ -21,12 +22,18 @@ pub fn Folder.create(top: Path) -> Folder {
   Folder { top }
 }
 
+pub fn Folder.existing(top: Path) -> Folder { Folder { top } }
+
 fn Folder.text_path(self, name: Str) -> Path { "{@top}/text/{name}.txt" }
 fn Folder.doubts_path(self, name: Str) -> Path { "{@top}/doubts/{name}.txt" }
 fn Folder.record_path(self, name: Str) -> Path { "{@top}/records/{name}.json" }
 
 // It's only held while files are written, and never while a reader or the clerk is at work.
 fn Folder.lock(self) -> io.Lock { io.lock("{@top}/") }
+
+pub fn Folder.names(self) -> List<Text> {
+  io.list_names("{@top}/records").filter_map(file => copy file.strip_suffix(".json"))
+}
 
 pub fn Folder.load(self, name: Str) -> Record? {
   bytes = io.read(@record_path(name)) catch io.Error { reason: :missing, .. } { return none }
@@ -74,6 +81,21 @@ pub fn Folder.add(self, name: Str, record: Record) -> Page {
     return earlier
   }
 
+  @save(name, record)
+  record.page
+}
+
+// Saves the clerk's choice, provided that the question is still as it was in `seen`. Returns the
+// page as it now is, with any answers that others have given.
+pub fn Folder.answer(self, name: Str, seen: Page, stretch: Size, reader: Size) -> Page {
+  _lock = @lock()
+  var record = @load(name) else fail Conflict.changed
+  is_same_page = record.page.readings == seen.readings and record.page.cuts == seen.cuts
+  if not is_same_page or record.page.answers[stretch] != seen.answers[stretch] {
+    fail Conflict.changed
+  }
+
+  record.page.answer(stretch, reader)
   @save(name, record)
   record.page
 }

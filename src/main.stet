@@ -1,14 +1,17 @@
 // three-readings read --out FOLDER --reader NAME=COMMAND... SCAN...
+// three-readings review FOLDER
 import cli
 import io
 import ./batch { Batch }
 import ./folder { Folder }
 import ./readers
 import ./report
+import ./review
 
 // Combines what several text recognition commands make of each scanned page.
 type Action =
-  | read(scans: Scans, ReadOptions)  // transcribe pages, and list their doubtful passages
+  | read(scans: Scans, ReadOptions)          // transcribe pages, and list their doubtful passages
+  | review(folder: cli.File, ReviewOptions)  // ask the clerk about those passages
 
 type Scans = List<cli.File> where it.size > 0
 
@@ -19,6 +22,10 @@ data ReadOptions {
   timeout: Timeout = 10m,         // how long a reader may take over one page
   max_bytes: Positive = 4194304,  // how much a reader may print for one page
 } where readers.size >= 2, "--reader is needed at least twice"
+
+data ReviewOptions {
+  again: Bool,  // also ask about the passages that have been answered
+}
 
 type Positive = Size where it >= 1
 type Timeout = Duration where it > 0s
@@ -48,6 +55,11 @@ fn main() -> u8 {
   action = cli.read<Action>("three-readings") catch e { return cli.report(e) }
   match action {
     :read(scans, options) => read(scans, options)
+    :review(out, options) => if review.run(Folder.existing(out.path()), options.again) {
+      0
+    } else {
+      1
+    }
   } catch e {
     match e {
       readers.BadReader(bad) => report.problem("reader {bad.name}", bad.problem)

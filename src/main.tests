@@ -1,6 +1,8 @@
 // These tests run the real main on a simulated machine, with scripted readers.
 import exec { Script }
-import server/scenarios { CommandResult, check_concurrent, read_file, run_command, write_file }
+import server/scenarios {
+  CommandResult, check_concurrent, read_file, run_command, start_command, write_file,
+}
 
 with scenarios
 
@@ -30,7 +32,7 @@ test "a page is transcribed, and a second run doesn't read it again" {
     done = CommandResult { stdout: "scans/p.png: 2 doubtful passages, read by a, b, c\n" }
     expect run_command(read_page) == done
     expect read_file("out/text/p.png.txt") == "वडा ३ मा १६ दिन\n"
-    expect read_file("out/doubts/p.png.txt")?.contains(" 3) c: ८\n") == true
+    expect read_file("out/doubts/p.png.txt")?.contains(" C) c: ८\n") == true
     expect Exec.stdin_of(2) == "one scan"
     expect run_command(read_page) == done and Exec.calls.size == 3
   })
@@ -108,5 +110,109 @@ test "whatever fails during a read, the next one finishes the page for good" {
     for path in ["text/p.png.txt", "doubts/p.png.txt", "records/p.png.json"] {
       expect read_file("out/{path}") == read_file("clean/{path}")
     }
+  })
+}
+
+// The page's doubts are ३/३/८ and १५/१६/१६.
+fn with_read_page(scene: fn()) {
+  with_tool(() => {
+    expect run_command(read_page).exit_code == 0
+    scene()
+  })
+}
+
+fn text() -> Text? { read_file("out/text/p.png.txt") }
+
+test "the clerk's answers go into the text, and off the list" {
+  with_read_page(() => {
+    expect run_command("review out", input: "८\nc\n\n") == CommandResult {
+      stdout: """
+
+        p.png
+        Line 1: the readers disagree about a number
+          वडा [?] मा १६ दिन
+          *A) a: ३
+           B) b: ३
+           C) c: ८
+        Which is on the page? (A, B, C; Enter to skip; Q to quit) Which is on the page? (A, B, C; Enter to skip; Q to quit) Saved.
+
+        p.png
+        Line 1: the readers disagree about a number
+          वडा ८ मा [?] दिन
+           A) a: १५
+          *B) b: १६
+           C) c: १६
+        Which is on the page? (A, B, C; Enter to skip; Q to quit)\u{20}
+        1 doubtful passage left
+
+        """,
+    }
+
+    expect text() == "वडा ८ मा १६ दिन\n"
+    expect run_command("review out", input: "a\n").stdout.count("Line") == 1
+    expect read_file("out/doubts/p.png.txt") == "0 doubtful passages, read by a, b, c\n"
+    expect run_command(read_page).exit_code == 0 and text() == "वडा ८ मा १५ दिन\n"
+  })
+}
+
+test "quitting, or the end of the input, leaves the rest open" {
+  with_read_page(() => {
+    expect run_command("review out", input: each("q\na\n", "")).stdout
+      .ends_with("2 doubtful passages left\n")
+  })
+}
+
+test "--again lets the clerk change an answer" {
+  with_read_page(() => {
+    _ = run_command("review out", input: "c\na\n")
+    _ = run_command("review out --again", input: "a\n\n")
+    expect text() == "वडा ३ मा १५ दिन\n"
+  })
+}
+
+test "a damaged record doesn't hide the other pages, and a wrong folder isn't an empty one" {
+  with_read_page(() => {
+    write_file("out/records/a.png.json", "[")
+    result = run_command("review out")
+    expect result.exit_code == 1 and result.stderr.contains("a.png: its record is damaged")
+    expect result.stdout.ends_with("2 doubtful passages left\n")
+    expect run_command("review scans").exit_code == 2
+  })
+}
+
+test "two clerks can answer different passages at once" {
+  with_read_page(() => {
+    check_concurrent(
+      "review out --again",
+      "review out --again",
+      first_input: "c\nq\n",
+      second_input: "\na\n",
+    )
+  })
+}
+
+test "a clerk who is too late doesn't overwrite another's answer" {
+  with_read_page(() => {
+    slow = start_command("review out", has_terminal: true)
+    scenarios.wait(1s)
+    _ = run_command("review out", input: "c\na\n")
+    slow.type_text("a\n")
+    expect slow.wait_for_exit(1m) == 0 and slow.terminal_output().contains("Not saved")
+    expect text() == "वडा ८ मा १५ दिन\n"
+  })
+}
+
+test "an answer that's reported as saved survives whatever fails" {
+  with_read_page(() => {
+    var saved = 0
+    simulate(() => {
+      saved = run_command("review out", input: "c\na\n").stdout.count("Saved.")
+    })
+
+    scenarios.power_loss()
+    after = run_command("review out", input: "\n\n")
+    expect after.exit_code == 0 and after.stdout.count("Line") <= 2 - saved
+    if saved > 0 { expect text()?.starts_with("वडा ८") == true }
+    if saved > 1 { expect text() == "वडा ८ मा १५ दिन\n" }
   })
 }

@@ -13,7 +13,7 @@ pub type Page {
 
 // The cuts go from the start of each reading to its end, so that no word escapes the vote.
 fn is_consistent(all: [Reading], cuts: [Cut], answers: [Size?]) -> Bool {
-  all.size > 0
+  1 <= all.size <= 3
     and cuts.size - 1 == answers.size
     and cuts.all(cut => cut.size == all.size)
     and answers.all(answer => answer is not some(reader) or reader < all.size)
@@ -34,6 +34,8 @@ pub fn Page.of(all: [Reading], cuts: [Cut], answers: [Size?]) -> Page? {
 
 // Returns none if there are no readings.
 pub fn Page.combine(all: [Reading]) -> Page? {
+  require all.size <= 3
+
   if all.is_empty() { return none }
   cuts = stretches.cuts(all)
   Page.of(all, cuts, List.filled(cuts.size - 1, none)) else panic("the cuts cover the readings")

@@ -7,6 +7,8 @@ import ./transcript { Placed, Transcript }
 
 const context_words = 4
 
+pub const labels: List<Text> = ["A", "B", "C"]
+
 pub fn doubt_list(page: Page) -> Text {
   transcript = Transcript.of(page)
   open = page.open_doubts()
@@ -17,11 +19,14 @@ pub fn doubt_list(page: Page) -> Text {
 
 pub fn summary(page: Page) -> Text {
   readers = page.readings.map(reading => reading.reader).join(", ")
-  count = page.open_doubts().size.with_noun("doubtful passage", "doubtful passages")
-  "{count}, read by {readers}"
+  "{passage_count(page.open_doubts().size)}, read by {readers}"
 }
 
-// Where the doubt is, why it's there, and what each reader has, numbered from 1.
+pub fn passage_count(count: Int) -> Text {
+  count.with_noun("doubtful passage", "doubtful passages")
+}
+
+// Where the doubt is, why it's there, and what each reader has.
 pub fn passage(page: Page, transcript: Transcript, stretch: Size) -> Text {
   doubt = page.doubt(stretch) else panic("only a doubtful stretch is shown")
   start = transcript.starts[stretch]
@@ -36,7 +41,7 @@ pub fn passage(page: Page, transcript: Transcript, stretch: Size) -> Text {
   for reader, version in page.versions(stretch) {
     text = if version.is_empty() { "(nothing)" } else { joined(version) }
     use = if reader == page.chosen(stretch) { "*" } else { " " }
-    shown.add(indented("{use}{reader + 1}) {page.readings[reader].reader}: {text}"))
+    shown.add(indented("{use}{labels[reader]}) {page.readings[reader].reader}: {text}"))
   }
 
   shown

@@ -12,15 +12,15 @@ test "a passage shows its place, every reading, and which one is in use" {
 
     Line 2: the readers disagree about a number
       सूचना यो मितिले [?] दिन भित्र निवेदन दिनु
-       1) a: १६
-      *2) b: १५
-       3) c: १५
+       A) a: १६
+      *B) b: १५
+       C) c: १५
 
     Line 2: only one reader found these words
       भित्र निवेदन दिनु होला [?]
-      *1) a: (nothing)
-       2) b: प्रमुख अधिकारी
-       3) c: (nothing)
+      *A) a: (nothing)
+       B) b: प्रमुख अधिकारी
+       C) c: (nothing)
 
     """
 }

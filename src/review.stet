@@ -1,0 +1,81 @@
+// The `review` command: asks the clerk about each doubtful passage, and saves each answer at once.
+import io
+import printf
+import system
+import unicode
+import ./folder { Conflict, Folder }
+import ./report
+import ./transcript { Transcript }
+
+type Reply = choose(Size) | skip | quit
+
+// Choices are letters, so that a clerk who types the number on the page doesn't pick by accident.
+fn parse_reply(line: Str, reader_count: Size) -> Reply? {
+  claim if result is some(:choose(reader)) { reader < reader_count }
+
+  typed = unicode.trim(line).upper_ascii()
+  if typed == "" { return :skip }
+  if typed == "Q" { return :quit }
+  for reader, label in report.labels.first_items(reader_count) {
+    if typed == label or typed == ["क", "ख", "ग"][reader] { return :choose(reader) }
+  }
+
+  none
+}
+
+fn ask(reader_count: Size) -> Reply {
+  choices = report.labels.first_items(reader_count).join(", ")
+  loop {
+    io.write_stdout("Which is on the page? ({choices}; Enter to skip; Q to quit) ")
+    line = io.read_stdin_line(system.no_limit) else return :quit
+    if parse_reply(line.utf8_lossy(), reader_count) is some(reply) { return reply }
+  }
+}
+
+// Returns false if the clerk quit.
+fn review_page(out: Folder, name: Str, asks_again: Bool) -> Bool {
+  var page = (out.load(name) else return true).page
+  var stretch = 0
+  while stretch < page.stretch_count() {
+    if page.doubt(stretch) is not none and (asks_again or page.answers[stretch] is none) {
+      passage = report.passage(page, Transcript.of(page), stretch)
+      io.write_stdout("\n{printf.replace_control_chars(name)}\n{passage}")
+      match ask(page.readings.size) {
+        :quit => return false
+        :skip => {}
+        :choose(reader) => {
+          page = out.answer(name, page, stretch, reader) catch Conflict.changed {
+            io.write_stdout("Not saved: {Conflict.changed.message}.\n")
+            return review_page(out, name, asks_again)
+          }
+
+          io.write_stdout("Saved.\n")
+        }
+      }
+    }
+
+    stretch += 1
+  }
+
+  true
+}
+
+// Returns false if some page's record was damaged.
+pub fn run(out: Folder, asks_again: Bool) -> Bool {
+  var is_asking = true, is_sound = true, left = 0
+  for name in out.names() {
+    {
+      if is_asking { is_asking = review_page(out, name, asks_again) }
+      if out.load(name) is some(record) { left += record.page.open_doubts().size }
+    } catch Conflict(conflict) {
+      report.problem(name, conflict.message)
+      is_sound = false
+    }
+  }
+
+  io.write_stdout("\n{report.passage_count(left)} left\n")
+  is_sound
+}
+
+expect parse_reply(each("b", " B ", "ख"), 2) == :choose(1)
+expect parse_reply(each("c", "1", "१", "ab"), 2) is none
