@@ -17,7 +17,7 @@ pub fn columns(all: [Reading]) -> List<Column> {
   var aligned = List<Column>()
   for width, reader in order {
     added = columns_of(all[reader])
-    aligned = merge(aligned, width, added, cheapest_steps(aligned, added))
+    aligned = merge(aligned, width, added, steps_in_parts(aligned, added, max_table_size))
   }
 
   for edit column in aligned {
@@ -70,6 +70,34 @@ fn merge(left: [Column], width: Size, right: [Column], steps: [Step]) -> List<Co
   }
 
   merged
+}
+
+// Enough for a page of a thousand words. Time and memory grow with the square of that.
+const max_table_size = 1_000_000
+
+// Splits a long page in two, until the parts are small enough to align exactly.
+fn steps_in_parts(left: [Column], right: [Column], max_size: Int) -> List<Step> {
+  if left.size * right.size <= max_size { return cheapest_steps(left, right) }
+  (i, j) = landmark(left, right) else (left.size / 2, right.size / 2)
+  steps_in_parts(left[..i], right[..j], max_size) + steps_in_parts(left[i..], right[j..], max_size)
+}
+
+// The place nearest the middle where both sides have the same two words before and after.
+fn landmark(left: [Column], right: [Column]) -> (Size, Size)? {
+  changes =
+    diff.items(left.map(column => column.spelling()), right.map(column => column.spelling()))
+  var places = List<(Size, Size)>()
+  for run in changes.split_where(change => change is not :same(_, _)) {
+    for at in 2..run.size - 1 {
+      if run[at] is :same(i, j) { places.push((i, j)) }
+    }
+  }
+
+  places.min_by(((i, j)) => (2 * (i + j) - left.size - right.size).abs())
+}
+
+fn Column.spelling(self) -> List<Letter> {
+  (@cells.first_where(cell => cell.word_count > 0) else panic("no column is empty")).letters
 }
 
 // A few unrelated words are cheaper to pair than to skip, so they count as misread. A whole line or

@@ -91,3 +91,18 @@ test "no alignment is cheaper than the one that's found" (a: [Token; 5], b: [Tok
 
   expect cost == slow_cheapest(left, right, 0, 0)
 }
+
+test "a long page is split where the readings match, and not just in half" {
+  words = List.filled_by(40, i => "w{i}")
+  [whole, end] = readings_of([words.join(" "), words[25..].join(" ")]) else panic("there are two")
+  left = columns_of(whole)
+  right = columns_of(end)
+  expect steps_in_parts(left, right, 100) == cheapest_steps(left, right)
+}
+
+test "however it's split, every word has a step" (a: List<Token>, b: List<Token>) {
+  [first, second] = generated_readings([a, b]) else return
+  steps = steps_in_parts(columns_of(first), columns_of(second), each(1, 6))
+  expect steps.count(step => step is not :right) == first.words.size
+  expect steps.count(step => step is not :left) == second.words.size
+}
