@@ -21,7 +21,9 @@ pub fn Batch.run(self, scans: [Path], jobs: Int) -> Bool {
 }
 
 fn Batch.read_and_report(self, scan: Path) -> Bool {
+  if tasks.is_canceled() { return false }
   page = @read(scan) catch e {
+    if tasks.is_canceled() { return false }
     report.problem(scan.display(), match e {
       Unread(_) => "no reader could read it"
       Conflict(conflict) => conflict.message
@@ -50,6 +52,9 @@ fn Batch.read(self, scan: Path) -> Page {
   if earlier is some(page) and @is_finished(page) { return page }
 
   gathered = readers.gather(@readers, image, @limits)
+
+  // The readers that we stopped didn't fail, so the page waits for the next run.
+  if tasks.is_canceled() { fail Unread {} }
   for failure in gathered.failures {
     report.problem(scan.display(), "{failure.reader} has no vote: {failure.reason}")
   }

@@ -2,6 +2,7 @@
 // three-readings review FOLDER
 import cli
 import io
+import sockets
 import ./batch { Batch }
 import ./folder { Folder }
 import ./readers
@@ -48,7 +49,13 @@ fn read(scans: [cli.File], options: ReadOptions) -> u8 {
     limits: readers.Limits { timeout: options.timeout, max_bytes: options.max_bytes },
   }
 
-  if work.run(scans.map(scan => scan.path()), options.jobs) { 0 } else { 1 }
+  // A signal cancels the work, which then needs long enough to stop its readers.
+  (is_done, received) = sockets.until_signal([:int, :term, :hup], readers.grace * 3, () => {
+    work.run(scans.map(scan => scan.path()), options.jobs)
+  })
+
+  if received is some(signal) { Signals.exit_with_signal(signal) }
+  if is_done { 0 } else { 1 }
 }
 
 fn main() -> u8 {

@@ -96,6 +96,17 @@ test "a mistake in the command line stops it before any page is read" {
   })
 }
 
+test "a page that's interrupted isn't saved with the readings that it had so far" {
+  with_tool(() => {
+    set_readers([prints("सूचना"), Script { steps: [:sleep(5m)] }, prints("सूचना")])
+    process = start_command("{read_page} scans/q.png")
+    scenarios.wait(5s)
+    process.signal(:term)
+    expect process.wait_for_exit(1m) == 143
+    expect Exec.calls.size == 2 and read_file("out/records/p.png.json") is none
+  })
+}
+
 test "two runs can read the same page at once" {
   with_tool(() => check_concurrent(read_page, read_page))
 }

@@ -44,3 +44,28 @@ expect_text stdout 'large: 0 doubtful passages, read by a, b'
 
 expect_exit 2 "$PROGRAM" read -o typo -r a=cat -r b=./missing page
 expect_text stderr "reader b: can't run ./missing"
+
+# Waits for up to 20 seconds for a command to succeed.
+eventually() {
+  for _ in $(seq 200); do
+    if "$@"; then return; fi
+    sleep 0.1
+  done
+  fail "gave up waiting for: $*"
+}
+
+is_gone() { ! grep -qs '^State:.[^Z]' "/proc/$1/status"; }
+
+# However the program is stopped, nothing that a reader started runs on.
+reader slow 'trap "touch cleaned; exit 1" TERM; sleep 60 & echo $! > helper; wait'
+for signal in TERM KILL; do
+  rm -f helper
+  "$PROGRAM" read -o stopped -r a=cat -r b=./slow page > stdout 2> stderr &
+  program=$!
+  eventually test -s helper
+  kill -s "$signal" "$program"
+  if wait "$program"; then fail "it exited with 0 after SIG$signal"; fi
+  eventually is_gone "$(cat helper)"
+  [ -e cleaned ] || fail 'the reader had no chance to clean up'
+  [ ! -e stopped/text/page.txt ] || fail 'an interrupted page was written'
+done
