@@ -1,6 +1,8 @@
 // The output folder. For a scan called NAME, it has text/NAME.txt, doubts/NAME.txt and
 // records/NAME.json. Several runs may use it at once.
+import codec
 import io
+import sha256
 import ./page { Page }
 import ./readers
 import ./record { Record }
@@ -103,7 +105,23 @@ pub fn Folder.answer(self, name: Str, seen: Page, stretch: Size, reader: Size) -
 // After a crash partway through, the old record stands and the work is done again. The text goes
 // first, so that an old text is never left beside a list that says it has no doubts.
 fn Folder.save(self, name: Str, record: Record) {
-  io.save(@text_path(name), Transcript.of(record.page).text())
+  text = Transcript.of(record.page).text()
+  @keep_hand_edits(name, text)
+  io.save(@text_path(name), text)
   io.save(@doubts_path(name), report.doubt_list(record.page))
   io.save(@record_path(name), record.encode())
+}
+
+// If no reading is right, the clerk may well correct the text in an editor. That version is copied
+// to edited/ before it's replaced.
+fn Folder.keep_hand_edits(self, name: Str, new_text: Str) {
+  found = io.read(@text_path(name)) catch io.Error { reason: :missing, .. } { return }
+  if found == new_text { return }
+  if @load(name) is some(record) and found == Transcript.of(record.page).text() { return }
+
+  version = codec.hex(sha256.sha256(found)[..4])
+  kept: Path = "{@top}/edited/{name}.{version}.txt"
+  io.make_folders("{@top}/edited")
+  io.save(kept, found)
+  report.problem(name, "its text had been changed, and that version is now {kept.display()}")
 }

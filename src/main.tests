@@ -181,6 +181,16 @@ test "--again lets the clerk change an answer" {
   })
 }
 
+test "an answer doesn't destroy a correction that was made by hand" {
+  with_read_page(() => {
+    write_file("out/text/p.png.txt", "वडा ९ मा १६ दिन\n")
+    result = run_command("review out", input: "c\na\n")
+    [message] = result.stderr.lines() else panic("only the first answer replaces an edit")
+    expect read_file(message.words().last() else "") == "वडा ९ मा १६ दिन\n"
+    expect text() == "वडा ८ मा १५ दिन\n"
+  })
+}
+
 test "a damaged record doesn't hide the other pages, and a wrong folder isn't an empty one" {
   with_read_page(() => {
     write_file("out/records/a.png.json", "[")
