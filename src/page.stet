@@ -1,5 +1,5 @@
 // One page: its readings, how they line up, and what the clerk has decided.
-import ./readings { Reading, Word }
+import ./readings { Reading, Word, same_words }
 import ./stretches { Cut }
 import ./vote { Doubt }
 
@@ -56,8 +56,22 @@ pub fn Page.doubt(self, stretch: Size) -> Doubt? {
   vote.doubt(@versions(stretch))
 }
 
+spec fn disputes_a_number(versions: [List<Word>]) -> Bool {
+  vote.has_number(versions) and not vote.is_unanimous(versions)
+}
+
 // The stretches that still need the clerk.
 pub fn Page.open_doubts(self) -> List<Size> {
+  claim every stretch in 0..@stretch_count() {
+    if @answers[stretch] is none and disputes_a_number(@versions(stretch)) { result.has(stretch) }
+  }
+
+  claim every stretch in result {
+    stretch < @stretch_count()
+      and @answers[stretch] is none
+      and (@readings.size == 1 or not vote.is_unanimous(@versions(stretch)))
+  }
+
   var open = List<Size>()
   for stretch, answer in @answers {
     if answer is none and @doubt(stretch) is not none { open.push(stretch) }
@@ -77,4 +91,12 @@ pub fn Page.answer(edit self, stretch: Size, reader: Size) {
   require stretch < @stretch_count() and reader < @readings.size
 
   @answers[stretch] = reader
+}
+
+// The harm to rule out: a number that some reader saw is changed or dropped, and nobody is asked.
+pub proof fn no_number_changes_unasked(page: Page, stretch: Size, reader: Size) {
+  require stretch < page.stretch_count() and reader < page.readings.size
+  require page.answers[stretch] is none and not page.open_doubts().has(stretch)
+  require any word in page.versions(stretch)[reader] { word.is_number }
+  claim same_words(page.versions(stretch)[page.chosen(stretch)], page.versions(stretch)[reader])
 }

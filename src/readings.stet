@@ -77,9 +77,13 @@ fn has_letter(piece: Str) -> Bool { piece.chars.any(c => unicode.is_letter(c)) }
 // Whether it's more than punctuation or a speck.
 pub fn Word.has_content(self) -> Bool { has_letter(@text) or numbers.has_digit(@text) }
 
+pub spec fn same_words(a: [Word], b: [Word]) -> Bool {
+  a.size == b.size and every i in 0..a.size { a[i].key == b[i].key }
+}
+
 // Whether two passages have the same words, wherever their lines break.
 pub fn agree(a: [Word], b: [Word]) -> Bool {
-  claim result == (a.size == b.size and every i in 0..a.size { a[i].key == b[i].key })
+  claim result == same_words(a, b)
 
   if a.size != b.size { return false }
   for i in 0..a.size {

@@ -30,6 +30,11 @@ pub fn cuts(all: [Reading]) -> List<Cut> {
 
 // What each reader has between two cuts.
 pub fn versions(all: [Reading], start: [Size], end: [Size]) -> List<List<Word>> {
+  claim result.size == all.size
+  claim every reader in 0..all.size {
+    result[reader] == all[reader].words[start[reader]..end[reader]]
+  }
+
   List.filled_by(all.size, reader => copy all[reader].words[start[reader]..end[reader]])
 }
 

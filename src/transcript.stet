@@ -9,12 +9,34 @@ pub data Transcript {
   starts: List<Size>,  // Where each stretch starts in `words`, and then where the last one ends.
 }
 
+spec fn was_read(page: Page, text: Text) -> Bool {
+  any reading in page.readings {
+    any word in reading.words { word.text == text }
+  }
+}
+
+// The words of the chosen versions of the first `count` stretches.
+spec fn chosen_words(page: Page, count: Int) -> [Text] {
+  if not 0 < count <= page.stretch_count() { return [] }
+  reader = page.chosen(count - 1)
+  version = page.readings[reader].words[page.cuts[count - 1][reader]..page.cuts[count][reader]]
+  chosen_words(page, count - 1) + version.map(word => word.text)
+}
+
 pub fn Transcript.of(page: Page) -> Transcript {
+  claim every word in result.words { was_read(page, word.text) }
+  claim result.words.map(word => word.text) == chosen_words(page, page.stretch_count())
+
   var words = List<Placed>(), starts: List<Size> = [0], line = 1
   var previous: Size? = none
   for stretch in 0..page.stretch_count() {
+    invariant words.map(word => word.text) == chosen_words(page, stretch)
+
     version = page.versions(stretch)[page.chosen(stretch)]
     for at, word in version {
+      invariant words.map(each => each.text)
+        == chosen_words(page, stretch) + version[..at].map(each => each.text)
+
       if at > 0 {
         line += breaks(version[at - 1].line, word.line)
       } else if previous is some(earlier) {

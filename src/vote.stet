@@ -1,5 +1,5 @@
 // The vote on one stretch. It takes each reader's version, in the order that they were listed.
-import ./readings { Word, agree }
+import ./readings { Word, agree, same_words }
 
 // Why the clerk is asked.
 pub table Doubt | explanation: Str {
@@ -9,7 +9,27 @@ pub table Doubt | explanation: Str {
   left_out      | "only one reader found these words"
 }
 
+pub spec fn is_unanimous(versions: [List<Word>]) -> Bool {
+  every a in versions {
+    every b in versions { same_words(a, b) }
+  }
+}
+
+pub spec fn has_number(versions: [List<Word>]) -> Bool {
+  any version in versions {
+    any word in version { word.is_number }
+  }
+}
+
 pub fn doubt(versions: [List<Word>]) -> Doubt? {
+  claim if versions.size >= 2 and is_unanimous(versions) { result is none }
+  claim if has_number(versions) and not is_unanimous(versions) { result == :number }
+
+  // Nothing goes in, and nothing is left out, on one reader's word alone.
+  claim if result is none {
+    versions.count(other => agree(other, versions[best(versions)])) >= 2
+  }
+
   if versions.size < 2 { return :unchecked }
   if versions.all(version => agree(version, versions[0])) { return none }
   if versions.any(version => version.any(word => word.is_number)) { return :number }
@@ -24,6 +44,7 @@ pub fn doubt(versions: [List<Word>]) -> Doubt? {
 // first that has any words.
 pub fn best(versions: [List<Word>]) -> Size {
   require versions.size > 0
+  claim result < versions.size
 
   // If they were all empty, they'd be a majority.
   majority(versions)
