@@ -28,7 +28,7 @@ data ReviewOptions {
   again: Bool,  // also ask about the passages that have been answered
 }
 
-type Positive = Size where it >= 1
+type Positive = Int where it >= 1
 type Timeout = Duration where it > 0s
 
 Action is cli.Cli

@@ -6,7 +6,7 @@ import ./readings { Reading, agree }
 
 pub type Reader { pub readonly name: Text, program: Text, arguments: List<Text> }
 
-pub data Limits { timeout: Duration, max_bytes: Size }
+pub data Limits { timeout: Duration, max_bytes: Int }
 
 pub data BadReader { name: Text, problem: Text }
 
