@@ -83,6 +83,7 @@ pub fn Page.open_doubts(self) -> List<Size> {
 // The reader whose version goes in the transcription.
 pub fn Page.chosen(self, stretch: Size) -> Size {
   require stretch < @stretch_count()
+  claim if @answers[stretch] is some(reader) { result == reader }
 
   @answers[stretch] else vote.best(@versions(stretch))
 }
