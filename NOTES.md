@@ -17,3 +17,23 @@
 5. A letter is never parted from its marks.
 6. Once the clerk has been told that an answer is saved, it isn't lost to a crash, to another run or
    to another clerk.
+
+## Other rules
+- Two readers outvote one on anything but a number. But if two have nothing where the third has
+  words, the words are left out for now and the clerk is asked. Stray punctuation is just dropped.
+- With no majority, the text has the version of the first listed reader that has any words there.
+- If only one reader could read a page, the whole page is one doubt.
+- Output with no letter or digit counts as nothing, so a page that really is blank is reported as
+  unread. Output that isn't UTF-8 is a failure, and so is leaving a process running.
+- Words are compared in Unicode's NFC form, and written as the reader wrote them. ५ and 5 differ.
+- Punctuation that stands beside digits is part of the number. Names of months, and Roman numerals
+  in ordinary letters, aren't numbers.
+- Line breaks aren't voted on or asked about. They follow the first listed reader that has the words
+  on both sides. Runs of spaces, and of blank lines, become one.
+- Two readers may be listed alone, and then every difference goes to the clerk. The same command
+  can't be listed twice.
+- A page is known by its scan's file name. A different scan of the same name is refused.
+- A page that lacks a vote is read again by the next run, unless the clerk has answered any of it.
+  To read any other page again, remove its file from records/.
+- If two clerks answer the same passage at once, the first answer stands and the second is told.
+- If a text was edited by hand, it's copied to edited/ before an answer or a new reading replaces it.
