@@ -1,5 +1,7 @@
 import ./helpers { Token, generated_readings, page_of }
+import ./readings { joined }
 import ./report
+import ./transcript { Transcript }
 
 test "a record reads back the same" (outputs: List<List<Token>>) {
   var page = Page.combine(generated_readings(outputs)) else return
@@ -14,4 +16,24 @@ test "a damaged record is refused, or else can be shown" (position: u16, new_byt
   bytes[Int(position) % bytes.size] = new_byte
   record = Record.decode(bytes) else return
   expect report.doubt_list(record.page).contains("read by")
+}
+
+// The records below are as a release wrote them. Offices have ones like them, so never regenerate
+// them. This one has every oddity that the splitting deals with, and then two answers.
+const first_release = `{"scan_sha256":"00","readings":[`
+  + `{"reader":"a","text":"\ufeffयो सूचन\nा जार ी\r\n\nवडा\u00a0३ मा १५ दिन"},`
+  + `{"reader":"b","text":"यो सूचना जारी\n\nवडा ३ मा १६ दिन"},`
+  + `{"reader":"c","text":"यो सूचना जारी\n\nवडा ८ मा १६ दिन"}],`
+  + `"cuts":[[0,0,0],[1,1,1],[2,2,2],[3,2,2],[4,3,3],[5,4,4],[6,5,5],[7,6,6],[8,7,7],[9,8,8]],`
+  + `"answers":[null,null,null,null,null,2,null,0,null]}`
+
+fn opened(saved: Str) -> Record { Record.decode(saved) else panic("it counts as damaged") }
+
+test "a record from an earlier release keeps its answers, also once it's saved again" {
+  record = opened(first_release)
+  page = each(record, opened(record.encode())).page
+  expect page.versions(5).map(words => joined(words)) == ["३", "३", "८"]
+  expect page.versions(7).map(words => joined(words)) == ["१५", "१६", "१६"]
+  expect Transcript.of(page).text() == "यो सूचना जारी\n\nवडा ८ मा १५ दिन\n"
+  expect page.open_doubts().is_empty()
 }
