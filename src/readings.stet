@@ -1,6 +1,12 @@
 // What one reader made of a page, as a list of words.
+import json { Json }
 import unicode
 import ./numbers
+
+// A word as it was split off, before anything is worked out from it.
+pub data Written { text: Text, line: Size }
+
+pub Written is Json
 
 pub type Word {
   pub readonly text: Text,  // Exactly as the reader wrote it.
@@ -23,21 +29,50 @@ pub type Reading {
 pub fn Reading.of(reader: Str, text: Str) -> Reading? {
   claim if result is some(reading) { reading.reader == reader and reading.text == text }
 
-  var words = List<Word>()
-  for line, content in text.trim_prefix("\u{feff}").lines() {
-    pieces = split_words(content)
-    for at, piece in pieces {
-      words.push(Word {
-        text: piece,
-        key: unicode.nfc(piece),
-        line,
-        is_number: is_number(pieces, at),
-      })
-    }
+  if not has_content(text) { return none }
+  Reading.with_words(reader, text, split(text)) else panic("splitting keeps every word")
+}
+
+// Takes a text that has been split already. Returns none if these aren't its words.
+pub fn Reading.with_words(reader: Str, text: Str, written: [Written]) -> Reading? {
+  if not is_split_of(text, written) or not written.any(word => has_content(word.text)) {
+    return none
   }
 
-  if not words.any(word => word.has_content()) { return none }
+  words = List.filled_by(written.size, at => Word {
+    text: written[at].text,
+    key: unicode.nfc(written[at].text),
+    line: written[at].line,
+    is_number: is_number(written, at),
+  })
+
   Reading { reader, text, words }
+}
+
+pub fn Reading.written(self) -> List<Written> {
+  @words.map(word => Written { text: word.text, line: word.line })
+}
+
+fn is_split_of(text: Str, words: [Written]) -> Bool {
+  words.flat_map(word => word.text.words().map(piece => copy piece)) == printed_words(text)
+    and words.all(word => not word.text.trim().is_empty())
+    and every at in 1..words.size { words[at - 1].line <= words[at].line }
+}
+
+// All that stands between the spaces of a reader's output.
+fn printed_words(text: Str) -> List<Text> {
+  lines(text).flat_map(line => unicode.words(line).map(piece => copy piece))
+}
+
+fn lines(text: Str) -> List<Str> { text.trim_prefix("\u{feff}").lines() }
+
+fn split(text: Str) -> List<Written> {
+  var words = List<Written>()
+  for line, content in lines(text) {
+    for word in split_words(content) { words.push(Written { text: word, line }) }
+  }
+
+  words
 }
 
 // Readers sometimes put a space before a vowel sign. The sign stays in its letter's word, so that
@@ -64,18 +99,22 @@ fn starts_with_mark(piece: Str) -> Bool {
 }
 
 // Punctuation beside digits is part of the number, as in "१२ . ५" or "२०८० । ५".
-fn is_number(line: [Text], at: Size) -> Bool {
-  require at < line.size
+fn is_number(words: [Written], at: Size) -> Bool {
+  require at < words.size
 
-  if numbers.has_digit(line[at]) or numbers.is_spelled_out(line[at]) { return true }
-  neighbors = line[max(at - 1, 0)..min(at + 2, line.size)]
-  not has_letter(line[at]) and neighbors.any(piece => numbers.has_digit(piece))
+  word = words[at]
+  if numbers.has_digit(word.text) or numbers.is_spelled_out(word.text) { return true }
+  neighbors = words[max(at - 1, 0)..min(at + 2, words.size)]
+  not has_letter(word.text)
+    and neighbors.any(other => other.line == word.line and numbers.has_digit(other.text))
 }
 
 fn has_letter(piece: Str) -> Bool { piece.chars.any(c => unicode.is_letter(c)) }
 
 // Whether it's more than punctuation or a speck.
-pub fn Word.has_content(self) -> Bool { has_letter(@text) or numbers.has_digit(@text) }
+fn has_content(text: Str) -> Bool { has_letter(text) or numbers.has_digit(text) }
+
+pub fn Word.has_content(self) -> Bool { has_content(@text) }
 
 pub spec fn same_words(a: [Word], b: [Word]) -> Bool {
   a.size == b.size and every i in 0..a.size { a[i].key == b[i].key }

@@ -35,3 +35,5 @@ test "numbers are digits, number words and the punctuation beside digits" {
   found = words_of("दर १२ . ५ वा पाँच हजार हो ।\n७ गते").filter(word => word.is_number)
   expect joined(found) == "१२ . ५ पाँच हजार ७"
 }
+
+test "a word may be invisible" { expect words_of("क \u{feff}").size == 2 }

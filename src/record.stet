@@ -1,11 +1,14 @@
 // What's kept about a page between runs.
 import json { Json }
+import unicode
 import ./page { Page }
-import ./readings { Reading }
+import ./readings { Reading, Written }
 
 pub data Record { scan_sha256: Text, page: Page }
 
-data SavedReading is Json { reader: Text, text: Text }
+// The cuts count words, so the words are saved too. Otherwise a later version's splitting could
+// move an answer. Only the first release left them out.
+data SavedReading is Json { reader: Text, text: Text, words: List<Written>? }
 
 // The cuts are saved, so that a later version's alignment can't move an answer to another passage.
 data Saved {
@@ -20,7 +23,11 @@ Saved is Json { is_saved = true }
 pub fn Record.encode(self) -> Text {
   json.encode(Saved {
     scan_sha256: @scan_sha256,
-    readings: @page.readings.map(each => SavedReading { reader: each.reader, text: each.text }),
+    readings: @page.readings.map(each => SavedReading {
+      reader: each.reader,
+      text: each.text,
+      words: each.written(),
+    }),
     cuts: @page.cuts,
     answers: @page.answers,
   })
@@ -30,6 +37,27 @@ pub fn Record.encode(self) -> Text {
 pub fn Record.decode(bytes: [u8]) -> Record? {
   saved = json.decode_saved<Saved>(bytes) catch _ { return none }
   var all = List<Reading>()
-  for each in saved.readings { all.push(try Reading.of(each.reader, each.text)) }
+  for each in saved.readings { all.push(try each.restored()) }
   Record { scan_sha256: saved.scan_sha256, page: try Page.of(all, saved.cuts, saved.answers) }
+}
+
+fn SavedReading.restored(self) -> Reading? {
+  Reading.with_words(@reader, @text, @words else split_as_first_release(@text))
+}
+
+// That release's cuts count these words. So this must never change, or share code that might.
+fn split_as_first_release(text: Str) -> List<Written> {
+  var words = List<Written>()
+  for line, content in text.trim_prefix("\u{feff}").lines() {
+    for at, piece in unicode.words(content) {
+      category = unicode.category(piece.char_list()[0])
+      if at > 0 and category is :nonspacing_mark | :spacing_mark | :enclosing_mark {
+        words[words.size - 1].text.add(" {piece}")
+      } else {
+        words.push(Written { text: piece, line })
+      }
+    }
+  }
+
+  words
 }

@@ -37,3 +37,27 @@ test "a record from an earlier release keeps its answers, also once it's saved a
   expect Transcript.of(page).text() == "यो सूचना जारी\n\nवडा ८ मा १५ दिन\n"
   expect page.open_doubts().is_empty()
 }
+
+// No release has split a text like this, so it only opens if the saved words are used.
+const split_differently = `{"scan_sha256":"00","readings":[`
+  + `{"reader":"a","text":"वडा नं ३","words":[{"text":"वडा नं","line":0},{"text":"३","line":0}]},`
+  + `{"reader":"b","text":"वडा नं ८","words":[{"text":"वडा नं","line":0},{"text":"८","line":0}]}],`
+  + `"cuts":[[0,0],[1,1],[2,2]],"answers":[null,1]}`
+
+test "a record's answers don't depend on how a text is split today" {
+  record = opened(split_differently)
+  expect record.page.versions(1).map(words => joined(words)) == ["३", "८"]
+  expect Transcript.of(record.page).text() == "वडा नं ८\n"
+  expect record.encode() == split_differently
+}
+
+test "a record is damaged if its words aren't the ones in its text" {
+  (sound, damaged) = each(
+    (`"text":"८"`, `"text":"९"`),
+    (`"text":"वडा नं ८"`, `"text":"वडा नं ८ ९"`),
+    (`"वडा नं","line":0`, `"वडा नं","line":1`),
+    (`"वडा नं","line":0},{"text":"८"`, `"वडा नं ८","line":0},{"text":" "`),
+  )
+
+  expect Record.decode(split_differently.replace(sound, damaged)) is none
+}
