@@ -26,6 +26,20 @@ pub table Token | text: Str {
   line_break    | "\n"
 }
 
+// What a reader may put between a letter and its mark.
+pub table Gap    | text: Str {
+  closed         | ""
+  space          | " "
+  wide           | "\t\u{a0} "
+  line_break     | "\n"
+  windows_break  | " \r\n"
+  blank_line     | "\n\n"
+  page_break     | "\n\u{c}"
+  line_separator | "\u{2028}"
+  joiner         | " \u{200d}"
+  invisible      | "\n\u{200b}\u{200c}"
+}
+
 // Leaves out those that are blank, and any after the third.
 pub fn generated_readings(outputs: [List<Token>]) -> List<Reading> {
   texts = outputs.map(tokens => tokens.map(token => token.text).join(" "))

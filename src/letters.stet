@@ -14,6 +14,17 @@ pub fn split(word: Str) -> List<Letter> {
   })
 }
 
+pub fn is_mark(c: Char) -> Bool {
+  unicode.category(c) is :nonspacing_mark | :spacing_mark | :enclosing_mark
+}
+
+// Such as the joiners that choose a conjunct's shape.
+pub fn is_invisible(c: Char) -> Bool { unicode.category(c) is :format }
+
+pub fn starts_with_mark(word: Str) -> Bool {
+  word.char_list().first_where(c => not is_invisible(c)) is some(first) and is_mark(first)
+}
+
 // Adding, dropping or replacing a letter costs this much. Changing only its marks costs 1.
 pub const letter_cost = 2
 

@@ -1,6 +1,7 @@
 // What one reader made of a page, as a list of words.
 import json { Json }
 import unicode
+import ./letters
 import ./numbers
 
 // A word as it was split off, before anything is worked out from it.
@@ -9,7 +10,7 @@ pub data Written { text: Text, line: Size }
 pub Written is Json
 
 pub type Word {
-  pub readonly text: Text,  // Exactly as the reader wrote it.
+  pub readonly text: Text,  // As the reader wrote it, with one space before a strayed mark.
   pub readonly key: Text,   // The same for all the ways of encoding one spelling.
   pub readonly line: Size,  // Its line in the reader's output, counting blank ones.
   pub readonly is_number: Bool,
@@ -66,36 +67,25 @@ fn printed_words(text: Str) -> List<Text> {
 
 fn lines(text: Str) -> List<Str> { text.trim_prefix("\u{feff}").lines() }
 
+// Readers sometimes put a space or a line break before a vowel sign. The sign stays in its letter's
+// word, so that no vote can keep one and drop the other.
 fn split(text: Str) -> List<Written> {
-  var words = List<Written>()
-  for line, content in lines(text) {
-    for word in split_words(content) { words.push(Written { text: word, line }) }
-  }
-
-  words
-}
-
-// Readers sometimes put a space before a vowel sign. The sign stays in its letter's word, so that
-// no vote can keep one and drop the other.
-fn split_words(line: Str) -> List<Text> {
-  var words = List<Text>()
-  for piece in unicode.words(line) {
-    if starts_with_mark(piece) and not words.is_empty() {
-      words[words.size - 1].add(" {piece}")
-    } else {
-      words.push(piece)
+  var words = List<Written>(), line = 0
+  for content in lines(text) {
+    pieces = unicode.words(content)
+    for piece in pieces {
+      if letters.starts_with_mark(piece) and not words.is_empty() {
+        words[words.size - 1].text.add(" {piece}")
+      } else {
+        words.push(Written { text: piece, line })
+      }
     }
+
+    // A line that has all been moved up mustn't leave a blank one behind.
+    if pieces.is_empty() or words.last()?.line == line { line += 1 }
   }
 
   words
-}
-
-fn starts_with_mark(piece: Str) -> Bool {
-  for c in piece.chars {
-    return unicode.category(c) is :nonspacing_mark | :spacing_mark | :enclosing_mark
-  }
-
-  false
 }
 
 // Punctuation beside digits is part of the number, as in "१२ . ५" or "२०८० । ५".

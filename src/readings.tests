@@ -1,4 +1,4 @@
-import ./helpers { readings_of }
+import ./helpers { Gap, readings_of }
 
 fn words_of(text: Str) -> List<Word> { readings_of([text])[0].words }
 
@@ -13,6 +13,31 @@ test "output with no letter or digit isn't a reading" {
 
 test "a mark that strayed stays with its letter" {
   expect words_of("सूचन ा जार ी \u{0902}").map(word => word.text) == ["सूचन ा", "जार ी \u{0902}"]
+}
+
+test "a mark on the next line joins its letter, and leaves no blank line" {
+  words = words_of("यो सूचन\nा हो\nजार\n\nी\nभयो")
+  expect words.map(word => word.text) == ["यो", "सूचन ा", "हो", "जार ी", "भयो"]
+  expect words_of("यो सूचन\nा\nहो\n\nजारी").map(word => word.line) == [0, 0, 1, 3]
+}
+
+test "every Devanagari mark stays with its letter, across any gap" {
+  for (first, last) in [
+    (0x900, 0x903),
+    (0x93a, 0x93c),
+    (0x93e, 0x94f),
+    (0x951, 0x957),
+    (0x962, 0x963),
+  ] {
+    for code in first..=last {
+      mark = Char.of(u32(code)) else panic("it's a character")
+      for gap in Gap.all {
+        words = words_of("क ख{gap.text}{mark} ग")
+        expect words.size == 3 and words[1].text.starts_with("ख")
+        expect words[1].text.ends_with("{mark}")
+      }
+    }
+  }
 }
 
 test "two encodings of a letter agree, and each keeps its own" {

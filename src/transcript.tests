@@ -1,4 +1,5 @@
-import ./helpers { Token, generated_readings, page_of }
+import ./helpers { Gap, Token, generated_readings, page_of }
+import ./readings { joined }
 
 fn combined(texts: [Str]) -> Text { Transcript.of(page_of(texts)).text() }
 
@@ -58,4 +59,26 @@ test "if two readers agree on the whole page, that's the result" (
 test "a poor first reading doesn't pull apart two that agree" {
   right = "दिन दिनभित्र\nदिनभित्र\n"
   expect combined(["दिन कार्यालय दिनभित्र दिनभित्र दिनभित्र १६", right, right]).words().count() == 3
+}
+
+test "a vowel sign that two readers saw isn't dropped because a line broke before it" {
+  page = page_of(["यो सूचन\nा हो", "यो सूचन हो", "यो सूचना हो"])
+  expect page.open_doubts() == [1]
+  expect page.versions(1).map(words => joined(words)) == ["सूचन ा", "सूचन", "सूचना"]
+  expect Transcript.of(page).text() == "यो सूचन ा\nहो\n"
+}
+
+// Every reader has every mark, so any that's lost or repeated was parted from its letter.
+test "wherever the marks stray and whatever the clerk answers, each letter keeps its own" (
+  gaps: [[Gap; 4]; 3],
+  answers: List<u8>,
+) {
+  texts = gaps.map(gap => "य{gap[0].text}\u{094b} सूचन{gap[1].text}ा ज{gap[2].text}ार{gap[3].text}ी")
+  var page = page_of(texts.map(text => text[..]))
+  for at, stretch in page.open_doubts().first_items(answers.size) {
+    page.answer(stretch, Int(answers[at]) % 3)
+  }
+
+  expect Transcript.of(page).text().chars.filter(c => c is '\u{900}'..='\u{97f}')
+    == "योसूचनाजारी".char_list()
 }
