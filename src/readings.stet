@@ -30,13 +30,13 @@ pub type Reading {
 pub fn Reading.of(reader: Str, text: Str) -> Reading? {
   claim if result is some(reading) { reading.reader == reader and reading.text == text }
 
-  if not has_content(text) { return none }
+  if not has_letter_or_digit(text) { return none }
   Reading.with_words(reader, text, split(text)) else panic("splitting keeps every word")
 }
 
 // Takes a text that has been split already. Returns none if these aren't its words.
 pub fn Reading.with_words(reader: Str, text: Str, written: [Written]) -> Reading? {
-  if not is_split_of(text, written) or not written.any(word => has_content(word.text)) {
+  if not is_split_of(text, written) or not written.any(word => has_letter_or_digit(word.text)) {
     return none
   }
 
@@ -101,10 +101,12 @@ fn is_number(words: [Written], at: Size) -> Bool {
 
 fn has_letter(piece: Str) -> Bool { piece.chars.any(c => unicode.is_letter(c)) }
 
-// Whether it's more than punctuation or a speck.
-fn has_content(text: Str) -> Bool { has_letter(text) or numbers.has_digit(text) }
+fn has_letter_or_digit(text: Str) -> Bool { has_letter(text) or numbers.has_digit(text) }
 
-pub fn Word.has_content(self) -> Bool { has_content(@text) }
+// Whether it's more than punctuation or a speck. A mark is, even with no letter to join.
+pub fn Word.has_content(self) -> Bool {
+  has_letter_or_digit(@text) or @text.chars.any(c => letters.is_mark(c))
+}
 
 pub spec fn same_words(a: [Word], b: [Word]) -> Bool {
   a.size == b.size and every i in 0..a.size { a[i].key == b[i].key }

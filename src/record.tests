@@ -35,7 +35,16 @@ test "a record from an earlier release keeps its answers, also once it's saved a
   expect page.versions(5).map(words => joined(words)) == ["३", "३", "८"]
   expect page.versions(7).map(words => joined(words)) == ["१५", "१६", "१६"]
   expect Transcript.of(page).text() == "यो सूचना जारी\n\nवडा ८ मा १५ दिन\n"
-  expect page.open_doubts().is_empty()
+  expect page.open_doubts() == [2]  // That release made a word of the mark after the line break.
+}
+
+test "a mark that the first release parted from its letter and dropped is now a doubt" {
+  page = opened(
+    `{"scan_sha256":"00","readings":[{"reader":"a","text":"यो सूचन\nा हो"},`
+      + `{"reader":"b","text":"यो सूचन हो"},{"reader":"c","text":"यो सूचना हो"}],`
+      + `"cuts":[[0,0,0],[1,1,1],[2,2,2],[3,2,2],[4,3,3]],"answers":[null,null,null,null]}`
+  ).page
+  expect page.open_doubts() == [2]
 }
 
 // No release has split a text like this, so it only opens if the saved words are used.

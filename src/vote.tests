@@ -36,4 +36,8 @@ test "silence outvotes a speck, but not a word" {
   expect outcome(["दिन", "", ""]) == (1, :left_out)
 }
 
+test "silence doesn't outvote a mark that a speck has cut off from its letter" {
+  expect outcome([each("| ा", "\u{25cc}ा", "\u{200d} ा"), "", ""]) == (1, :left_out)
+}
+
 test "one reader isn't a majority" { expect outcome(["दिन"]) == (0, :unchecked) }
