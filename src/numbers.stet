@@ -1,5 +1,6 @@
 // Recognizes numbers. Where it errs, it should be by finding too many, which only costs a question.
 import unicode
+import ./letters
 
 // Digits of any script count, and so do such signs as ½ and Ⅳ.
 pub fn has_digit(word: Str) -> Bool {
@@ -20,6 +21,7 @@ const nepali = """
   पन्द्र चौवालीस सच्चालीस चौवन्न बैसट्ठी छैसट्ठी अस्सी
   सय हजार लाख करोड अर्ब अरब खर्ब खरब आधा डेढ साढे सवा पौने अढाई तिहाइ चौथाइ
   एउटा दुइटा दुवै पहिलो दोस्रो तेस्रो चौथो छैटौँ नवौँ प्रथम द्वितीय तृतीय चतुर्थ
+  एउटै दोब्बर तेब्बर अर्ध द्वि द्वै त्रै त्रिवर्षीय चौमासिक पञ्च
   """
 
 const english = """
@@ -29,41 +31,57 @@ const english = """
   first second third fifth eighth ninth twelfth twentieth thirtieth
   """
 
-// Counting words, endings and postpositions, which are written onto the end of a number.
-const suffixes = "वटा वटै ओटा जना पटक गते बजे दिन दिने महिना वर्ष रुपैयाँ औँ"
-  + " को का की मा ले लाई बाट देखि सम्म भन्दा भित्र मात्र th \u{94c} \u{948}"
+// Common words that only look as if they had a number in them. One that's missing costs a question.
+const lookalikes = """
+  छन् छिन् छैन छैनन् छलफल छनौट छनोट एकता तीनकुने विषय प्रतिशत आधार आधारभूत सवारी चुनौती
+  प्रचार विचार समाचार उपचार भ्रष्टाचार tenant tender tenure secondary
+  """
+
+const postpositions = "को का की मा ले लाई बाट हरू"
 
 const number_words: List<Text> = folded_words("{nepali} {english}")
-const suffix_words: List<Text> = folded_words(suffixes)
+const by_first_char: Map<Char, List<Text>> = number_words.group_by(word => word.char_list()[0])
 
-// Whether it's number words that are run together, perhaps with suffixes, as in पाँचहजारको.
-pub fn is_spelled_out(word: Str) -> Bool { folded_words(word).any(part => is_number_words(part)) }
+const ordinary_words: Set<Text> = Set.of(folded_words(lookalikes).flat_map(word => {
+  folded_words(postpositions).map(ending => word + ending) + [word]
+}))
 
-fn is_number_words(word: Str) -> Bool {
-  // The places that known words lead up to, from the start.
-  var is_reached = List.filled(word.size + 1, false)
-  is_reached[0] = true
-  for at in 0..word.size {
-    if not is_reached[at] { continue }
-    for known in number_words {
-      if word.bytes[at..].starts_with(known) { is_reached[at + known.size] = true }
-    }
+// Whether there's a number word in it. Nepali writes a number together with whatever it counts, as
+// in तीनमहिने, so the rest of the word can be anything.
+pub fn is_spelled_out(word: Str) -> Bool {
+  // A strayed mark may belong to the letter before it, as in "च ार", or after, as in "पाँच िदन".
+  has_number_word(word) or (word.has(' ') and has_number_word(word.replace(" ", "")))
+}
 
-    if at == 0 { continue }
-    for known in suffix_words {
-      if word.bytes[at..].starts_with(known) { is_reached[at + known.size] = true }
+fn has_number_word(word: Str) -> Bool {
+  for part in folded_words(word) {
+    if ordinary_words.has(part) { continue }
+    for (at, c) in unicode.char_indices(part) {
+      candidates = by_first_char.get(c) else continue
+      if candidates.any(known => is_number_at(part, at, known)) { return true }
     }
   }
 
-  is_reached[word.size]
+  false
+}
+
+fn is_number_at(part: Str, at: Int, known: Str) -> Bool {
+  rest = part[at..].strip_prefix(known) else return false
+
+  // छ ends most verbs, and English is full of words such as "often" and "done".
+  if at > 0 and (known == "छ" or known.is_ascii()) { return false }
+
+  // A mark makes another letter of its last one, as in छोरा, except for those in सातौँ and सातै.
+  not letters.starts_with_mark(rest) or rest.starts_with("\u{94c}") or rest.starts_with("\u{948}")
 }
 
 // Splits at punctuation, and evens out the spellings that vary from one notice to the next.
 fn folded_words(text: Str) -> List<Text> {
   var folded = ""
   for c in text.chars {
+    if letters.is_invisible(c) { continue }
     match c {
-      '\u{901}' | '\u{902}' | '\u{93c}' | '\u{200c}' | '\u{200d}' => {}  // Nasals, nukta, joiners.
+      '\u{901}' | '\u{902}' | '\u{93c}' => {}   // Nasals and nukta.
       '\u{940}' => folded.push_char('\u{93f}')  // Long and short vowel signs.
       '\u{942}' => folded.push_char('\u{941}')
       'ई' => folded.push_char('इ')

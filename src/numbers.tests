@@ -1,0 +1,69 @@
+import ./helpers { Gap, page_of }
+
+fn listed_words() -> List<Text> { "{nepali} {english}".words().map(word => copy word) }
+
+// Whether the clerk is asked about a number, wherever the odd one out is listed.
+fn is_asked(odd: Str, usual: Str) -> Bool {
+  [[odd, usual, usual], [usual, odd, usual], [usual, usual, odd]].all(words => {
+    texts = words.map(word => "यो {word} हो")
+    page = page_of(texts.map(text => text[..]))
+    page.open_doubts().any(stretch => page.doubt(stretch) == :number)
+  })
+}
+
+test "two readers don't outvote one on a number that's part of a word" {
+  (a, b) = each(
+    ("तीनमहिने", "छमहिने"),
+    ("दुईवर्षे", "तीनवर्षे"),
+    ("दशप्रतिशत", "बीसप्रतिशत"),
+    ("छरोपनी", "घरोपनी"),
+    ("रुपाँच", "रुसात"),
+    ("प्रतिसय", "प्रतिहजार"),
+    ("सातौँसंशोधन", "आठौँसंशोधन"),
+    ("त्रैमासिक", "चौमासिक"),
+    ("twofold", "tenfold"),
+  )
+
+  expect is_asked(a, b) and is_asked(b, a)
+}
+
+test "a number is still one when its mark has strayed" {
+  gap = each(Gap.all).text
+  expect is_asked("च{gap}\u{93e}र", "बार")
+  expect is_asked("पाँच {gap}\u{93f}दन", "आँच {gap}\u{93f}दन")
+}
+
+test "every number word counts, whichever letter follows it" {
+  for word in listed_words() {
+    expect is_spelled_out(word)
+    for letter in "अआइउएओकखगघचछजझटठडढणतथदधनपफबभमयरलवशषसहs".chars {
+      expect is_spelled_out("{word}{letter}\u{947}")
+    }
+  }
+}
+
+test "no lookalike hides a number with its counting word or postposition" {
+  endings = "वटा वटै ओटा जना पटक गते बजे दिन दिने महिना वर्ष रुपैयाँ औँ नम्बर नं तले युनिट प्रतिशत"
+    + " को का की मा ले लाई बाट देखि सम्म भन्दा भित्र मात्र th \u{94c} \u{948}"
+  for word in listed_words() {
+    for ending in endings.words() { expect is_spelled_out("{word}{ending}") }
+  }
+}
+
+test "a Nepali number counts in the middle of a word" {
+  for word in nepali.words() {
+    if word != "छ" { expect is_spelled_out("मितिले{word}दिनभित्र") }
+  }
+}
+
+test "spellings that vary are the same number" {
+  expect is_spelled_out(each("दुइ", "सुन्य", "वीस", "आट", "हजा\u{200b}र", "TEN"))
+}
+
+test "the ordinary words of a notice are left to the vote" {
+  notice = """
+    नेपाल सरकार गृह मन्त्रालय जिल्ला प्रशासन कार्यालय विषयमा छलफल भएको सदस्य प्रतिनिधि छोरा छात्रवृत्ति
+    विशेष विश्व आधारमा निवेदन जानकारी गराइन्छ गर्दछ गरिनेछ छन् छैन the money is often written
+    """
+  expect notice.words().filter(word => is_spelled_out(word)) == []
+}
