@@ -47,7 +47,11 @@ pub fn Folder.find(self, name: Str, scan_sha256: Str) -> Page? {
   _lock = @lock()
   page = try @page_for(name, scan_sha256)
   if not io.exists(@text_path(name)) { io.save(@text_path(name), Transcript.of(page).text()) }
-  if not io.exists(@doubts_path(name)) { io.save(@doubts_path(name), report.doubt_list(page)) }
+
+  // An earlier release may have listed fewer doubts, and so may an answer that was cut short.
+  listed = io.read(@doubts_path(name)) catch io.Error { reason: :missing, .. } { [] }
+  doubts = report.doubt_list(page)
+  if listed != doubts { io.save(@doubts_path(name), doubts) }
   page
 }
 

@@ -25,6 +25,19 @@ test "a text that was removed is put back, and one that was edited is left alone
   expect io.read_text("out/text/p.txt") == "edited"
 }
 
+test "a list that's missing, or that lacks one of the record's doubts, is put right" {
+  out = Folder.create("out")
+  page = out.add("p", record_of(["तीनमहिने", "छमहिने", "छमहिने"]))
+  if each(true, false) {
+    io.remove("out/doubts/p.txt")
+  } else {
+    io.save("out/doubts/p.txt", "0 doubtful passages, read by a, b, c\n")
+  }
+
+  expect out.find("p", "00") == page
+  expect io.read_text("out/doubts/p.txt").contains("A) a: तीनमहिने")
+}
+
 test "a page is only replaced if it was short of readings, and now has more" {
   out = Folder.create("out")
   _ = out.add("p", record_of(["क", "ख"]))
