@@ -4,8 +4,18 @@ import ./letters
 
 // Digits of any script count, and so do such signs as ½ and Ⅳ.
 pub fn has_digit(word: Str) -> Bool {
-  word.chars.any(c => unicode.category(c) is :decimal_number | :letter_number | :other_number)
+  claim if any c in word.chars { usual_digits.has(c) } { result } by { prove knows_usual_digits }
+
+  word.chars.any(c => is_digit(c))
 }
+
+fn is_digit(c: Char) -> Bool {
+  unicode.category(c) is :decimal_number | :letter_number | :other_number
+}
+
+// A proof can't read Unicode's tables, so the build looks these up for it.
+const usual_digits: List<Char> = "0123456789०१२३४५६७८९".char_list()
+const knows_usual_digits: Bool = usual_digits.all(c => is_digit(c))
 
 const nepali = """
   शून्य एक दुई तीन चार पाँच छ सात आठ नौ

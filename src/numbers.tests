@@ -67,3 +67,26 @@ test "the ordinary words of a notice are left to the vote" {
     """
   expect notice.words().filter(word => is_spelled_out(word)) == []
 }
+
+// Words are proved to agree only if Unicode holds them equivalent. This checks that its tables
+// never turn a digit into anything else, or move one past a mark.
+test "Unicode's normal form leaves every digit as it is" {
+  for code in 0..0x30000 {
+    c = Char.of(u32(code)) else continue
+    text = "\u{301}{c}\u{334}"
+    if is_digit(c) {
+      expect unicode.nfd(text) == text
+    } else {
+      expect not has_digit(unicode.nfd(text))
+    }
+  }
+}
+
+test "numbers that look alike still go to the clerk" {
+  alike =
+    "१५ १६ ५१ 15 १5 ０１５ ०१५ १५० १.५ १,५ १।५ १/५ १-५ -१५ १५% (१५) 1⁵ １５ ½ 1\u{2044}2".words()
+      .list()
+  for odd in alike {
+    for usual in alike { expect is_asked(odd, usual) == (odd != usual) }
+  }
+}

@@ -1,5 +1,6 @@
 // One page: its readings, how they line up, and what the clerk has decided.
-import ./readings { Reading, Word, same_words }
+import ./numbers
+import ./readings { Reading, Word, same_spelling, same_words }
 import ./stretches { Cut }
 import ./vote { Doubt }
 
@@ -98,6 +99,14 @@ pub fn Page.answer(edit self, stretch: Size, reader: Size) {
 pub proof fn no_number_changes_unasked(page: Page, stretch: Size, reader: Size) {
   require stretch < page.stretch_count() and reader < page.readings.size
   require page.answers[stretch] is none and not page.open_doubts().has(stretch)
-  require any word in page.versions(stretch)[reader] { word.is_number }
-  claim same_words(page.versions(stretch)[page.chosen(stretch)], page.versions(stretch)[reader])
+  require any word in page.versions(stretch)[reader] {
+    word.is_number or numbers.has_digit(word.text) or numbers.is_spelled_out(word.text)
+  }
+
+  spec seen = page.versions(stretch)[reader]
+  spec used = page.versions(stretch)[page.chosen(stretch)]
+  claim same_words(used, seen)
+  claim every at in 0..seen.size { same_spelling(used[at].text, seen[at].text) } by {
+    readings.keys_match_spellings(used[at], seen[at])
+  }
 }

@@ -1,6 +1,7 @@
 // What one reader made of a page, as a list of words.
 import json { Json }
 import unicode
+import unicode/forms
 import ./letters
 import ./numbers
 
@@ -15,7 +16,8 @@ pub type Word {
   pub readonly line: Size,  // Its line in the reader's output, counting blank ones.
   pub readonly is_number: Bool,
 }
-  claim if numbers.has_digit(@text) { @is_number }
+  claim @key == unicode.nfc_spec(@text)
+  claim if numbers.has_digit(@text) or numbers.is_spelled_out(@text) { @is_number }
 
 pub type Reading {
   pub readonly reader: Text,
@@ -108,8 +110,23 @@ pub fn Word.has_content(self) -> Bool {
   has_letter_or_digit(@text) or @text.chars.any(c => letters.is_mark(c))
 }
 
+// Unicode's canonical equivalence: they can differ in how a letter is encoded, and in nothing else.
+pub spec fn same_spelling(a: Str, b: Str) -> Bool {
+  forms.are_equivalent(:nfc, utf8_chars(a), utf8_chars(b))
+}
+
 pub spec fn same_words(a: [Word], b: [Word]) -> Bool {
   a.size == b.size and every i in 0..a.size { a[i].key == b[i].key }
+}
+
+// So a key can neither hide a disagreement nor make one up.
+pub proof fn keys_match_spellings(a: Word, b: Word) {
+  claim (a.key == b.key) == same_spelling(a.text, b.text)
+
+  forms.form_matches_spec(:nfc, a.text)
+  forms.form_matches_spec(:nfc, b.text)
+  forms.same_form_iff_equivalent(:nfc, a.text, b.text)
+  utf8_back(a.key, b.key)
 }
 
 // Whether two passages have the same words, wherever their lines break.
