@@ -7,7 +7,7 @@ import ./page { Page }
 import ./readers
 import ./record { Record }
 import ./report
-import ./transcript { Transcript }
+import ./transcript
 
 pub type Folder { top: Path }
 
@@ -46,7 +46,7 @@ pub fn Folder.load(self, name: Str) -> Record? {
 pub fn Folder.find(self, name: Str, scan_sha256: Str) -> Page? {
   _lock = @lock()
   page = try @page_for(name, scan_sha256)
-  if not io.exists(@text_path(name)) { io.save(@text_path(name), Transcript.of(page).text()) }
+  if not io.exists(@text_path(name)) { io.save(@text_path(name), transcript.text_of(page)) }
 
   // An earlier release may have listed fewer doubts, and so may an answer that was cut short.
   listed = io.read(@doubts_path(name)) catch io.Error { reason: :missing, .. } { [] }
@@ -109,7 +109,7 @@ pub fn Folder.answer(self, name: Str, seen: Page, stretch: Size, reader: Size) -
 // After a crash partway through, the old record stands and the work is done again. The text goes
 // first, so that an old text is never left beside a list that says it has no doubts.
 fn Folder.save(self, name: Str, record: Record) {
-  text = Transcript.of(record.page).text()
+  text = transcript.text_of(record.page)
   @keep_hand_edits(name, text)
   io.save(@text_path(name), text)
   io.save(@doubts_path(name), report.doubt_list(record.page))
@@ -121,7 +121,7 @@ fn Folder.save(self, name: Str, record: Record) {
 fn Folder.keep_hand_edits(self, name: Str, new_text: Str) {
   found = io.read(@text_path(name)) catch io.Error { reason: :missing, .. } { return }
   if found == new_text { return }
-  if @load(name) is some(record) and found == Transcript.of(record.page).text() { return }
+  if @load(name) is some(record) and found == transcript.text_of(record.page) { return }
 
   version = codec.hex(sha256.sha256(found)[..4])
   kept: Path = "{@top}/edited/{name}.{version}.txt"

@@ -90,6 +90,7 @@ fn Reader.read(self, scan: [u8], limits: Limits) -> Outcome {
 // A reader that didn't end well may have printed part of the page, so none of its output is used.
 fn judge(reader: Str, run: exec.RunResult) -> Outcome {
   claim if result is :read(_) { run.status == :exited(0) and run.complete }
+  claim if result is :read(reading) { reading.text == run.unchecked_output }
 
   if run.status != :exited(0) or not run.complete { return failed(reader, how_it_ended(run), run) }
   text = run.unchecked_output.utf8() else return failed(reader, "its output isn't UTF-8", run)

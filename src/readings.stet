@@ -26,6 +26,8 @@ pub type Reading {
 }
   // Only a Reading can vote, so nobody votes for a blank page.
   claim @words.size > 0
+  // Its words are all that the reader printed, in order.
+  claim @words.flat_map(word => word.text.word_list()) == printed_words(@text)
 
 // Returns none if there's no letter or digit in the text. For a page that they can't read, readers
 // print such things as a form feed or a few specks.
@@ -38,9 +40,7 @@ pub fn Reading.of(reader: Str, text: Str) -> Reading? {
 
 // Takes a text that has been split already. Returns none if these aren't its words.
 pub fn Reading.with_words(reader: Str, text: Str, written: [Written]) -> Reading? {
-  if not is_split_of(text, written) or not written.any(word => has_letter_or_digit(word.text)) {
-    return none
-  }
+  claim if result is some(reading) { reading.reader == reader and reading.text == text }
 
   words = List.filled_by(written.size, at => Word {
     text: written[at].text,
@@ -49,6 +49,10 @@ pub fn Reading.with_words(reader: Str, text: Str, written: [Written]) -> Reading
     is_number: is_number(written, at),
   })
 
+  if not is_split_of(text, words) or not words.any(word => has_letter_or_digit(word.text)) {
+    return none
+  }
+
   Reading { reader, text, words }
 }
 
@@ -56,14 +60,25 @@ pub fn Reading.written(self) -> List<Written> {
   @words.map(word => Written { text: word.text, line: word.line })
 }
 
-fn is_split_of(text: Str, words: [Written]) -> Bool {
-  words.flat_map(word => word.text.words().map(piece => copy piece)) == printed_words(text)
+fn is_split_of(text: Str, words: [Word]) -> Bool {
+  claim if result {
+    words.flat_map(word => word.text.word_list()) == printed_words(text)
+  }
+
+  var pieces = List<Text>()
+  for at, word in words {
+    invariant pieces == words[..at].flat_map(each => each.text.word_list())
+
+    pieces.append(word.text.words().map(piece => copy piece))
+  }
+
+  pieces == printed_words(text)
     and words.all(word => not word.text.trim().is_empty())
     and every at in 1..words.size { words[at - 1].line <= words[at].line }
 }
 
 // All that stands between the spaces of a reader's output.
-fn printed_words(text: Str) -> List<Text> {
+pub fn printed_words(text: Str) -> List<Text> {
   lines(text).flat_map(line => unicode.words(line).map(piece => copy piece))
 }
 

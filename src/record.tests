@@ -1,7 +1,7 @@
 import ./helpers { Token, generated_readings, page_of }
 import ./readings { joined }
 import ./report
-import ./transcript { Transcript }
+import ./transcript
 
 test "a record reads back the same" (outputs: List<List<Token>>) {
   var page = Page.combine(generated_readings(outputs)) else return
@@ -34,7 +34,7 @@ test "a record from an earlier release keeps its answers, also once it's saved a
   page = each(record, opened(record.encode())).page
   expect page.versions(5).map(words => joined(words)) == ["३", "३", "८"]
   expect page.versions(7).map(words => joined(words)) == ["१५", "१६", "१६"]
-  expect Transcript.of(page).text() == "यो सूचना जारी\n\nवडा ८ मा १५ दिन\n"
+  expect transcript.text_of(page) == "यो सूचना जारी\n\nवडा ८ मा १५ दिन\n"
   expect page.open_doubts() == [2]  // That release made a word of the mark after the line break.
 }
 
@@ -56,7 +56,7 @@ const split_differently = `{"scan_sha256":"00","readings":[`
 test "a record's answers don't depend on how a text is split today" {
   record = opened(split_differently)
   expect record.page.versions(1).map(words => joined(words)) == ["३", "८"]
-  expect Transcript.of(record.page).text() == "वडा नं ८\n"
+  expect transcript.text_of(record.page) == "वडा नं ८\n"
   expect record.encode() == split_differently
 }
 

@@ -1,5 +1,8 @@
 // The combined transcription of a page.
 import ./page { Page }
+import ./readings { printed_words }
+
+part proofs/transcript
 
 // Lines are counted from 1.
 pub data Placed { text: Text, line: Int }
@@ -72,13 +75,47 @@ fn breaks_between(page: Page, earlier: Size, later: Size) -> Int {
   breaks(words[cuts[earlier + 1][reader] - 1].line, words[cuts[later][reader]].line)
 }
 
-pub fn Transcript.text(self) -> Text {
+// Whether all that stands between the spaces of `text` was printed by one of the page's readers.
+pub spec fn has_only_printed_words(page: Page, text: [u8]) -> Bool {
+  every word in text.word_list() {
+    any reading in page.readings { printed_words(reading.text).has(word) }
+  }
+}
+
+// Whether `text` is the chosen version of each stretch, in order, apart from its spacing.
+pub spec fn has_chosen_words(page: Page, text: [u8]) -> Bool {
+  text.word_list() == chosen_words(page, page.stretch_count()).flat_map(word => word.word_list())
+}
+
+// What goes in the page's file.
+pub fn text_of(page: Page) -> Text {
+  claim has_chosen_words(page, result)
+  claim has_only_printed_words(page, result)
+
+  Transcript.of(page).text()
+}
+
+fn Transcript.text(self) -> Text {
+  claim result.word_list() == @words.map(word => word.text).flat_map(word => word.word_list())
+
   var text = ""
   for at, word in @words {
+    invariant is_between_words(text)
+    invariant text.word_list()
+      == @words[..at].map(each => each.text).flat_map(each => each.word_list())
+
     next_line = @words.get(at + 1)?.line else (word.line + 1)
+    gap = separator(next_line - word.line)
+    proof adding_a_word(text, word.text, gap)
     text.add(word.text)
-    text.add(if next_line == word.line { " " } else { "\n".repeat(next_line - word.line) })
+    text.add(gap)
   }
 
   text
+}
+
+table separator(line_breaks: Int) -> Str {
+  0    => " "
+  1    => "\n"
+  else => "\n\n"
 }
