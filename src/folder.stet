@@ -46,12 +46,11 @@ pub fn Folder.load(self, name: Str) -> Record? {
 pub fn Folder.find(self, name: Str, scan_sha256: Str) -> Page? {
   _lock = @lock()
   page = try @page_for(name, scan_sha256)
-  if not io.exists(@text_path(name)) { io.save(@text_path(name), transcript.text_of(page)) }
+  if not io.exists(@text_path(name)) { @save_text(name, page) }
 
   // An earlier release may have listed fewer doubts, and so may an answer that was cut short.
   listed = io.read(@doubts_path(name)) catch io.Error { reason: :missing, .. } { [] }
-  doubts = report.doubt_list(page)
-  if listed != doubts { io.save(@doubts_path(name), doubts) }
+  if listed != report.doubt_list(page) { @save_doubts(name, page) }
   page
 }
 
@@ -109,18 +108,43 @@ pub fn Folder.answer(self, name: Str, seen: Page, stretch: Size, reader: Size) -
 // After a crash partway through, the old record stands and the work is done again. The text goes
 // first, so that an old text is never left beside a list that says it has no doubts.
 fn Folder.save(self, name: Str, record: Record) {
-  text = transcript.text_of(record.page)
-  @keep_hand_edits(name, text)
-  io.save(@text_path(name), text)
-  io.save(@doubts_path(name), report.doubt_list(record.page))
+  claim if succeeds { Folder.save_record(self, name, record) returned _ }
+  claim before Folder.save_doubts(_, _, _) { Folder.save_text(self, name, record.page) returned _ }
+  claim before Folder.save_record(_, _, _) {
+    Folder.save_doubts(self, name, record.page) returned _
+  }
+
+  @keep_hand_edits(name, record.page)
+  @save_text(name, record.page)
+  @save_doubts(name, record.page)
+  @save_record(name, record)
+}
+
+fn Folder.save_text(self, name: Str, page: Page) {
+  claim if succeeds { io.save returned _ }
+  claim before io.save(path, text, is_durable) {
+    path == @text_path(name)
+      and is_durable
+      and transcript.has_only_printed_words(page, text)
+      and transcript.has_chosen_words(page, text)
+  }
+
+  io.save(@text_path(name), transcript.text_of(page))
+}
+
+fn Folder.save_doubts(self, name: Str, page: Page) {
+  io.save(@doubts_path(name), report.doubt_list(page))
+}
+
+fn Folder.save_record(self, name: Str, record: Record) {
   io.save(@record_path(name), record.encode())
 }
 
 // If no reading is right, the clerk may well correct the text in an editor. That version is copied
 // to edited/ before it's replaced.
-fn Folder.keep_hand_edits(self, name: Str, new_text: Str) {
+fn Folder.keep_hand_edits(self, name: Str, new_page: Page) {
   found = io.read(@text_path(name)) catch io.Error { reason: :missing, .. } { return }
-  if found == new_text { return }
+  if found == transcript.text_of(new_page) { return }
   if @load(name) is some(record) and found == transcript.text_of(record.page) { return }
 
   version = codec.hex(sha256.sha256(found)[..4])

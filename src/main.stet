@@ -1,6 +1,7 @@
 // three-readings read --out FOLDER --reader NAME=COMMAND... SCAN...
 // three-readings review FOLDER
 import cli
+import exec
 import io
 import sockets
 import ./batch { Batch }
@@ -8,6 +9,19 @@ import ./folder { Folder }
 import ./readers
 import ./report
 import ./review
+
+// So every text is written by save_text, and its claims cover them all.
+claim never uses files except [
+  exec.run,  // The readers are other programs, which can do as they like.
+  files.read,
+  io.lock,
+  io.make_folders,
+  io.sync_parent,
+  folder.Folder.save_text,
+  folder.Folder.save_doubts,
+  folder.Folder.save_record,
+  folder.Folder.keep_hand_edits,
+]
 
 // Combines what several text recognition commands make of each scanned page.
 type Action =
