@@ -80,6 +80,14 @@ fn may_replace(earlier: Page, page: Page) -> Bool {
 // Saves a page that has just been read, unless the one that's there should stay. Returns the one
 // that's kept.
 pub fn Folder.add(self, name: Str, record: Record) -> Page {
+  claim before Folder.save(_, saved_name, _) {
+    saved_name == name
+      and last Folder.load(self, name) returned found
+      and if found is some(earlier) {
+        every answer in earlier.page.answers { answer is none }
+      }
+  }
+
   _lock = @lock()
   if @page_for(name, record.scan_sha256) is some(earlier)
       and not may_replace(earlier, record.page) {
@@ -93,6 +101,21 @@ pub fn Folder.add(self, name: Str, record: Record) -> Page {
 // Saves the clerk's choice, provided that the question is still as it was in `seen`. Returns the
 // page as it now is, with any answers that others have given.
 pub fn Folder.answer(self, name: Str, seen: Page, stretch: Size, reader: Size) -> Page {
+  claim if succeeds { Folder.save returned _ }
+
+  // It saves the record that it found with this one answer changed, and never overwrites an answer
+  // that the clerk hasn't seen.
+  claim before Folder.save(_, saved_name, saved) {
+    saved_name == name
+      and last Folder.load(self, name) returned some(found)
+      and found.page.readings == seen.readings
+      and found.page.cuts == seen.cuts
+      and found.page.answers[stretch] == seen.answers[stretch]
+      and saved.page.readings == found.page.readings
+      and saved.page.cuts == found.page.cuts
+      and saved.page.answers == found.page.answers.with_item_at(stretch, reader)
+  }
+
   _lock = @lock()
   var record = @load(name) else fail Conflict.changed
   is_same_page = record.page.readings == seen.readings and record.page.cuts == seen.cuts
@@ -137,6 +160,11 @@ fn Folder.save_doubts(self, name: Str, page: Page) {
 }
 
 fn Folder.save_record(self, name: Str, record: Record) {
+  claim if succeeds { io.save returned _ }
+  claim before io.save(path, bytes, is_durable) {
+    path == @record_path(name) and is_durable and bytes == record.encode()
+  }
+
   io.save(@record_path(name), record.encode())
 }
 

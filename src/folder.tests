@@ -66,3 +66,14 @@ test "another scan of the same name, or a damaged record, isn't overwritten" {
   expect out.add("p", record_of(["ख", "ख"])) fails Conflict.damaged
   expect io.read_text("out/text/p.txt") == "क\n"
 }
+
+test "an answer isn't saved to a page that has since been read again, or removed" {
+  out = Folder.create("out")
+  seen = out.add("p", record_of(["३", "८"]))
+  reread = out.add("p", record_of(["८", "३", "३"]))
+  expect out.answer("p", seen, 0, 1) fails Conflict.changed
+  expect out.find("p", "00") == reread
+
+  io.remove("out/records/p.json")
+  expect out.answer("p", reread, 0, 1) fails Conflict.changed
+}

@@ -91,6 +91,8 @@ pub fn Page.chosen(self, stretch: Size) -> Size {
 
 pub fn Page.answer(edit self, stretch: Size, reader: Size) {
   require stretch < @stretch_count() and reader < @readings.size
+  claim @answers == (old @answers).with_item_at(stretch, reader)
+  claim @readings == old @readings and @cuts == old @cuts
 
   @answers[stretch] = reader
 }

@@ -41,6 +41,11 @@ pub fn Reading.of(reader: Str, text: Str) -> Reading? {
 // Takes a text that has been split already. Returns none if these aren't its words.
 pub fn Reading.with_words(reader: Str, text: Str, written: [Written]) -> Reading? {
   claim if result is some(reading) { reading.reader == reader and reading.text == text }
+  claim if result is some(reading) {
+    reading.words.size == written.size and every at, word in reading.words {
+      word.text == written[at].text and word.line == written[at].line
+    }
+  }
 
   words = List.filled_by(written.size, at => Word {
     text: written[at].text,

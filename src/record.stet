@@ -41,6 +41,19 @@ pub fn Record.decode(bytes: [u8]) -> Record? {
   Record { scan_sha256: saved.scan_sha256, page: try Page.of(all, saved.cuts, saved.answers) }
 }
 
+// The harm to rule out: an answer is lost, or comes back attached to other words.
+pub proof fn answers_stay_in_place(record: Record) {
+  claim if Record.decode(record.encode()) is some(reopened) {
+    reopened.page.answers == record.page.answers
+      and reopened.page.cuts == record.page.cuts
+      and reopened.page.readings.size == record.page.readings.size
+      and every reader, reading in record.page.readings {
+        reopened.page.readings[reader].words.map(word => word.text)
+          == reading.words.map(word => word.text)
+      }
+  }
+}
+
 fn SavedReading.restored(self) -> Reading? {
   Reading.with_words(@reader, @text, @words else split_as_first_release(@text))
 }

@@ -10,6 +10,11 @@ test "a record reads back the same" (outputs: List<List<Token>>) {
   expect Record.decode(record.encode()) == record
 }
 
+test "whatever a reader prints, its record can be opened" (output: Text) {
+  record = Record { scan_sha256: "00", page: page_of(["{output}क{output}", "क"]) }
+  expect Record.decode(record.encode()) == record
+}
+
 test "a damaged record is refused, or else can be shown" (position: u16, new_byte: u8) {
   var bytes =
     Record { scan_sha256: "00", page: page_of(["x 1 y", "x 2", "x 1 z"]) }.encode().into_bytes()

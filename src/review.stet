@@ -4,6 +4,7 @@ import printf
 import system
 import unicode
 import ./folder { Conflict, Folder }
+import ./page { Page }
 import ./report
 import ./transcript { Transcript }
 
@@ -32,6 +33,14 @@ fn ask(reader_count: Size) -> Reply {
   }
 }
 
+fn save_answer(out: Folder, name: Str, seen: Page, stretch: Size, reader: Size) -> Page {
+  claim before io.write_stdout(_) { Folder.answer(out, name, seen, stretch, reader) returned _ }
+
+  page = out.answer(name, seen, stretch, reader)
+  io.write_stdout("Saved.\n")
+  page
+}
+
 // Returns false if the clerk quit.
 fn review_page(out: Folder, name: Str, asks_again: Bool) -> Bool {
   var page = (out.load(name) else return true).page
@@ -44,12 +53,10 @@ fn review_page(out: Folder, name: Str, asks_again: Bool) -> Bool {
         :quit => return false
         :skip => {}
         :choose(reader) => {
-          page = out.answer(name, page, stretch, reader) catch Conflict.changed {
+          page = save_answer(out, name, page, stretch, reader) catch Conflict.changed {
             io.write_stdout("Not saved: {Conflict.changed.message}.\n")
             return review_page(out, name, asks_again)
           }
-
-          io.write_stdout("Saved.\n")
         }
       }
     }
