@@ -36,6 +36,10 @@ pub fn Page.of(all: [Reading], cuts: [Cut], answers: [Size?]) -> Page? {
 // Returns none if there are no readings.
 pub fn Page.combine(all: [Reading]) -> Page? {
   require all.size <= 3
+  claim (result is none) == all.is_empty()
+  claim if result is some(page) {
+    page.readings == all and every answer in page.answers { answer is none }
+  }
 
   if all.is_empty() { return none }
   cuts = stretches.cuts(all)
@@ -46,6 +50,10 @@ pub fn Page.stretch_count(self) -> Size { @answers.size }
 
 pub fn Page.versions(self, stretch: Size) -> List<List<Word>> {
   require stretch < @stretch_count()
+  claim result.size == @readings.size
+  claim every reader, reading in @readings {
+    result[reader] == reading.words[@cuts[stretch][reader]..@cuts[stretch + 1][reader]]
+  }
 
   stretches.versions(@readings, @cuts[stretch], @cuts[stretch + 1])
 }
@@ -65,6 +73,10 @@ spec fn disputes_a_number(versions: [List<Word>]) -> Bool {
 pub fn Page.open_doubts(self) -> List<Size> {
   claim every stretch in 0..@stretch_count() {
     if @answers[stretch] is none and disputes_a_number(@versions(stretch)) { result.has(stretch) }
+  }
+
+  claim every stretch in 0..@stretch_count() {
+    if @answers[stretch] is none and @doubt(stretch) is not none { result.has(stretch) }
   }
 
   claim every stretch in result {
@@ -111,4 +123,14 @@ pub proof fn no_number_changes_unasked(page: Page, stretch: Size, reader: Size) 
   claim every at in 0..seen.size { same_spelling(used[at].text, seen[at].text) } by {
     readings.keys_match_spellings(used[at], seen[at])
   }
+}
+
+// Nor may anything go in, or be left out, on one reader's word alone.
+pub proof fn nothing_is_settled_alone(page: Page, stretch: Size) {
+  require stretch < page.stretch_count()
+  require page.answers[stretch] is none and not page.open_doubts().has(stretch)
+
+  spec versions = page.versions(stretch)
+  spec used = versions[page.chosen(stretch)]
+  claim versions.count(version => same_words(version, used)) >= 2
 }

@@ -34,6 +34,18 @@ test "control characters are replaced, but the joiners that Nepali needs aren't"
   expect list.contains("गर्\u{200d}यो\u{fffd}[2J")
 }
 
+test "every row has all that its reader saw there" (outputs: List<List<Token>>) {
+  page = Page.combine(generated_readings(outputs)) else return
+  list = doubt_list(page)
+  for reader, reading in page.readings {
+    shown = list.lines().filter_map(row => copy row.cut_text(") {reading.reader}: ").1)
+    expect shown == page.open_doubts().map(stretch => {
+      words = reading.words[page.cuts[stretch][reader]..page.cuts[stretch + 1][reader]]
+      if words.is_empty() { "(nothing)" } else { words.map(word => word.text).join(" ") }
+    })
+  }
+}
+
 test "every reader has a row in every passage" (outputs: List<List<Token>>) {
   page = Page.combine(generated_readings(outputs)) else return
   list = doubt_list(page)
