@@ -24,6 +24,7 @@ pub table Token | text: Str {
   five          | "पाँच"
   danda         | "।"
   line_break    | "\n"
+  stray_mark    | "\u{93e}"
 }
 
 // What a reader may put between a letter and its mark.

@@ -21,8 +21,46 @@ pub fn is_mark(c: Char) -> Bool {
 // Such as the joiners that choose a conjunct's shape.
 pub fn is_invisible(c: Char) -> Bool { unicode.category(c) is :format }
 
+// Whether the first character that shows is a mark.
+pub spec fn is_led_by_mark(word: [u8]) -> Bool {
+  chars = utf8_chars(word)
+  any at in 0..chars.size {
+    is_mark_code(chars[at]) and every before in 0..at { is_invisible_code(chars[before]) }
+  }
+}
+
+spec fn is_mark_code(code: Int) -> Bool {
+  u32.of(code) is some(n) and Char.of(n) is some(c) and is_mark(c)
+}
+
+spec fn is_invisible_code(code: Int) -> Bool {
+  u32.of(code) is some(n) and Char.of(n) is some(c) and is_invisible(c)
+}
+
 pub fn starts_with_mark(word: Str) -> Bool {
-  word.char_list().first_where(c => not is_invisible(c)) is some(first) and is_mark(first)
+  claim result == is_led_by_mark(word)
+
+  for c in word.char_list() {
+    if is_mark(c) { return true }
+    if not is_invisible(c) { return false }
+  }
+
+  false
+}
+
+// A proof can't read Unicode's tables, so the build looks this up for it.
+const is_space_plain: Bool = not is_mark(' ') and not is_invisible(' ')
+
+pub proof fn only_the_first_piece_leads(word: Str, piece: Str) {
+  claim if is_led_by_mark(word.bytes + " " + piece) { is_led_by_mark(word) }
+
+  prove is_space_plain
+
+  utf8_chars_join(word, " " + piece)
+  utf8_chars_join(" ", piece)
+  prove utf8_chars(word.bytes + " " + piece) == utf8_chars(word) + [32] + utf8_chars(piece)
+  prove not is_mark_code(32) and not is_invisible_code(32)
+  prove utf8_chars(word.bytes + " " + piece)[utf8_chars(word).size] == 32
 }
 
 // Adding, dropping or replacing a letter costs this much. Changing only its marks costs 1.

@@ -34,6 +34,11 @@ pub type Reading {
 pub fn Reading.of(reader: Str, text: Str) -> Reading? {
   claim if result is some(reading) { reading.reader == reader and reading.text == text }
 
+  // Votes are on whole words, so none can come between a mark and what's before it.
+  claim if result is some(reading) {
+    every at in 1..reading.words.size { not letters.is_led_by_mark(reading.words[at].text) }
+  }
+
   if not has_letter_or_digit(text) { return none }
   Reading.with_words(reader, text, split(text)) else panic("splitting keeps every word")
 }
@@ -92,11 +97,14 @@ fn lines(text: Str) -> List<Str> { text.trim_prefix("\u{feff}").lines() }
 // Readers sometimes put a space or a line break before a vowel sign. The sign stays in its letter's
 // word, so that no vote can keep one and drop the other.
 fn split(text: Str) -> List<Written> {
+  claim every at in 1..result.size { not letters.is_led_by_mark(result[at].text) }
+
   var words = List<Written>(), line = 0
   for content in lines(text) {
     pieces = unicode.words(content)
     for piece in pieces {
       if letters.starts_with_mark(piece) and not words.is_empty() {
+        proof letters.only_the_first_piece_leads(words[words.size - 1].text, piece)
         words[words.size - 1].text.add(" {piece}")
       } else {
         words.push(Written { text: piece, line })
