@@ -6,8 +6,12 @@ import unicode
 pub data Letter { base: Char, hash: u64 }
 
 pub fn split(word: Str) -> List<Letter> {
-  unspaced = word.replace(" ", "")
-  unicode.graphemes(unspaced).map(cluster => {
+  var visible = ""
+  for c in word.chars {
+    if c != ' ' and not is_invisible(c) { visible.push_char(c) }
+  }
+
+  unicode.graphemes(visible).map(cluster => {
     var hash: u64 = 0
     for c in cluster.chars { hash = hash *% 0x100_0000_01b3 +% u64(Int(c)) }
     Letter { base: cluster.char_list()[0], hash }

@@ -68,6 +68,12 @@ test "a vowel sign that two readers saw isn't dropped because a line broke befor
   expect Transcript.of(page).text() == "यो सूचन ा\nहो\n"
 }
 
+test "invisible characters before the marks don't keep a reading from lining up" {
+  strayed = "य_\u{94b} सूचन_\u{93e} ज_\u{93e}र_\u{940}".replace("_", Gap.invisible.text)
+  page = page_of(["यो सूचना जारी", strayed, "यो सूचना जारी"])
+  expect page.cuts == [[0, 0, 0], [1, 1, 1], [2, 2, 2], [3, 3, 3]]
+}
+
 // Every reader has every mark, so any that's lost or repeated was parted from its letter.
 test "wherever the marks stray and whatever the clerk answers, each letter keeps its own" (
   gaps: [[Gap; 4]; 3],
