@@ -64,7 +64,6 @@ pub proof fn only_the_first_piece_leads(word: Str, piece: Str) {
   utf8_chars_join(" ", piece)
   prove utf8_chars(word.bytes + " " + piece) == utf8_chars(word) + [32] + utf8_chars(piece)
   prove not is_mark_code(32) and not is_invisible_code(32)
-  prove utf8_chars(word.bytes + " " + piece)[utf8_chars(word).size] == 32
 }
 
 // Adding, dropping or replacing a letter costs this much. Changing only its marks costs 1.

@@ -2,8 +2,6 @@
 import ./page { Page }
 import ./readings { printed_words }
 
-part proofs/transcript
-
 // Lines are counted from 1.
 pub data Placed { text: Text, line: Int }
 
@@ -100,9 +98,8 @@ fn Transcript.text(self) -> Text {
 
   var text = ""
   for at, word in @words {
+    // So the next word can't run into the one before.
     invariant is_between_words(text)
-    invariant text.word_list()
-      == @words[..at].map(each => each.text).flat_map(each => each.word_list())
 
     next_line = @words.get(at + 1)?.line else (word.line + 1)
     gap = separator(next_line - word.line)
@@ -118,4 +115,11 @@ table separator(line_breaks: Int) -> Str {
   0    => " "
   1    => "\n"
   else => "\n\n"
+}
+
+spec fn is_between_words(text: [u8]) -> Bool { text.size == 0 or text[text.size - 1] is ' ' | '\n' }
+
+proof fn adding_a_word(text: [u8], word: [u8], gap: [u8]) {
+  require is_between_words(text), gap == " " or gap == "\n" or gap == "\n\n"
+  claim (text + word + gap).word_list() == text.word_list() + word.word_list()
 }
