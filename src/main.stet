@@ -23,8 +23,9 @@ claim never uses files except [
   folder.Folder.keep_hand_edits,
 ]
 
-// These two have claims that keep the clerk's answers.
-claim never uses folder.Folder.save_record except [folder.Folder.add, folder.Folder.answer]
+// Every record is saved by way of add or answer, whose claims keep the clerk's answers.
+claim never uses folder.Folder.save_record except [folder.Folder.save]
+claim never uses folder.Folder.save except [folder.Folder.add, folder.Folder.answer]
 
 // Combines what several text recognition commands make of each scanned page.
 type Action =

@@ -212,6 +212,27 @@ test "two clerks can answer different passages at once" {
   })
 }
 
+test "an answer isn't lost to a run that's reading the same page at that moment" {
+  with_tool(() => {
+    // Without a third vote the page is read again, and otherwise only its list is checked.
+    third = each(crashes(), prints("वडा ३"))
+    set_readers([prints("वडा ३"), prints("वडा ८"), third])
+    _ = run_command(read_page)
+
+    set_readers(["वडा ३", "वडा ८", "वडा ३"].map(output => Script { steps: [:stdout(output)] }))
+    var is_saved = false
+    simulate(only: [], () => {
+      other_run = start_command(read_page)
+      is_saved = run_command("review out", input: "b\nb\n").stdout.contains("Saved.")
+      _ = other_run.wait_for_exit(1m)
+    })
+
+    expect is_saved and text() == "वडा ८\n"
+    expect read_file("out/doubts/p.png.txt")?.starts_with("0 doubtful passages") == true
+    expect run_command("review out").stdout == "\n0 doubtful passages left\n"
+  })
+}
+
 test "a clerk who is too late doesn't overwrite another's answer" {
   with_read_page(() => {
     slow = start_command("review out", has_terminal: true)
