@@ -6,6 +6,10 @@
   on the list.
 - **Is a number that's spelled out a number?** For now it is, in Nepali and in English. That
   includes छ, which means both "six" and "is", since a needless question costs less than a wrong sum.
+  So is a word that has a number in it, such as तीनमहिने, unless it's a listed lookalike such as
+  छलफल. A Nepali speaker should check both lists in src/numbers.stet.
+- **May a gap between a letter and its mark be closed up?** No reader would have written the result,
+  so for now `सूचन ा` is one word that keeps its space, and differs from `सूचना` in a vote.
 
 ## Rules that must always hold
 1. Every word in a transcription was read on that page by at least one reader.
@@ -15,12 +19,13 @@
 4. The clerk isn't asked about what two or more readers all agree on, and sees every reading of what
    is asked.
 5. A letter is never parted from its marks.
-6. Once the clerk has been told that an answer is saved, it isn't lost to a crash, to another run or
-   to another clerk.
+6. Once the clerk has been told that an answer is saved, it isn't lost to a crash, to another run,
+   to another clerk or to a later release.
 
 ## Other rules
 - Two readers outvote one on anything but a number. But if two have nothing where the third has
   words, the words are left out for now and the clerk is asked. Stray punctuation is just dropped.
+  A mark with no letter counts as a word there.
 - With no majority, the text has the version of the first listed reader that has any words there.
 - If only one reader could read a page, the whole page is one doubt.
 - Output with no letter or digit counts as nothing, so a page that really is blank is reported as
@@ -28,6 +33,9 @@
 - Words are compared in Unicode's NFC form, and written as the reader wrote them. ५ and 5 differ.
 - Punctuation that stands beside digits is part of the number. Names of months, and Roman numerals
   in ordinary letters, aren't numbers.
+- छ and the English numbers only count at the start of a word, or after punctuation in it. A number
+  word doesn't count if a mark changes its last letter (छोरा), except as in सातौँ and सातै.
+- A mark that follows a space or a line break joins the word before it, on that word's line.
 - Line breaks aren't voted on or asked about. They follow the first listed reader that has the words
   on both sides. Runs of spaces, and of blank lines, become one.
 - Two readers may be listed alone, and then every difference goes to the clerk. The same command
@@ -35,5 +43,7 @@
 - A page is known by its scan's file name. A different scan of the same name is refused.
 - A page that lacks a vote is read again by the next run, unless the clerk has answered any of it.
   To read any other page again, remove its file from records/.
+- A saved page keeps the words and stretches that it was read with. Its doubts follow today's rules,
+  and a `read` that skips it brings its list up to date.
 - If two clerks answer the same passage at once, the first answer stands and the second is told.
 - If a text was edited by hand, it's copied to edited/ before an answer or a new reading replaces it.

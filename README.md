@@ -47,21 +47,36 @@ aren't errors.
 
 ## How sure it is
 **Proved:**
-- Every word of a transcription is in one of that page's readings. The transcription has the chosen
-  version of each stretch, in order, and the stretches cover every reading from end to end. (The
-  alignment's answer is checked for that on every call.)
-- If the readings of a stretch differ and one has a number in it, it's an open doubt until the clerk
-  answers. Any word with a digit is a number.
-- A stretch is only settled without the clerk if two readers agree on it, and one that two or more
-  readers all agree on is never a doubt.
-- Every reading that votes has words in it, and output is only made into a reading if its command
-  exited with 0 and all of it arrived.
+- *Words.* Each text that's written to text/ has the chosen version of every stretch, in order, and
+  all that stands between its spaces was printed by one of that page's readers. Finding the spaces
+  in a reader's output, and where the text's lines break, are only tested.
+- *Numbers.* If a reader has a number in a stretch, then either the version that's used has the same
+  words as that reader's, or the stretch is an open doubt until the clerk answers. Any word with a
+  digit, 0 to 9 or ० to ९, is a number. So is any that's found to have another digit or a number
+  word in it, but finding those is only tested.
+- *Agreement.* Two words agree just when Unicode holds them to be the same spelling (canonically
+  equivalent). That Unicode's tables never make two different digits equivalent is only tested. A
+  stretch is only settled without the clerk if two readers agree on the version that's used, and one
+  that two or more readers all agree on is never a doubt.
+- *Marks.* When a page is read, no word but a reading's first begins with a mark, and votes are on
+  whole words. Which characters are marks is only tested.
+- *Failed readers.* Every reading that votes has words in it, and output is only made into a reading
+  if its command exited with 0 and all of it arrived.
+- *Answers.* The record is written and synced before the clerk is told that an answer is saved. An
+  answer changes no other in the record that was found, and a record that's found with an answer
+  isn't replaced by a new reading. If a record from this release opens, it has the answers that it
+  was saved with, on the same words. That it does open is only tested.
 
-**Only tested:**
-- Splitting output into words and letters, recognizing digits and spelled-out numbers, and writing
-  out the text and the list.
+**Checked on every call,** which the proofs rely on: that a reading's words add up to its reader's
+output, and that the stretches cover every reading from end to end. A record that fails either check
+counts as damaged, and a new page that did would stop the program.
+
+**Only tested,** besides what's named above:
+- That punctuation beside digits is part of the number, that a word or a mark which only one reader
+  found is asked about, and that the list and `review` show every open doubt with every reading.
 - Which readers are called, and stopping them with all that they started.
-- That saved answers survive crashes, power cuts and other clerks.
+- That saved answers survive crashes and power cuts, and other clerks and runs at the same time.
+- That records from the first release still open with their answers.
 - How good the alignment is. On made-up pages with about 6% of the words and 2% of the lines damaged
   by each reader, the result has a quarter of the best reader's errors, and one doubt for every 50
   words. It hasn't been tried with real recognition programs.
