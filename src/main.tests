@@ -71,6 +71,26 @@ test "a page with one reading is all in doubt, and the next run tries again" {
   })
 }
 
+test "reading a page again doesn't drop a disagreement about a number" {
+  with_tool(() => {
+    set_readers([prints("१५ दिन"), prints("१६ दिन"), crashes()])
+    _ = run_command(read_page)
+    set_readers([prints("१५ दिन"), crashes(), prints("१५ दिन")])
+    expect run_command(read_page).stdout == "scans/p.png: 1 doubtful passage, read by a, b, c\n"
+    expect read_file("out/doubts/p.png.txt")?.contains("B) b: १६") == true
+  })
+}
+
+test "a number that only the second try disputes goes to the clerk" {
+  with_tool(() => {
+    set_readers([prints("१५ दिन"), prints("१५ दीन"), crashes()])
+    _ = run_command(read_page)
+    set_readers([prints("१५ दिन"), crashes(), prints("१६ दिन")])
+    expect run_command(read_page).exit_code == 0
+    expect read_file("out/doubts/p.png.txt")?.contains("C) c: १६") == true
+  })
+}
+
 test "a page that fails doesn't stop the others" {
   with_tool(() => {
     write_file("p.png", "a third scan")
