@@ -88,6 +88,14 @@ pub fn Folder.add(self, name: Str, record: Record) -> Page {
       }
   }
 
+  // No reader's numbers are forgotten because it failed, or wasn't called, on a later try.
+  claim before Folder.save(_, _, saved) {
+    last Folder.load(self, name) returned found
+      and if found is some(earlier) {
+        every reading in earlier.page.readings { reading.is_covered_by(saved.page.readings) }
+      }
+  }
+
   _lock = @lock()
   if @page_for(name, record.scan_sha256) is some(earlier)
       and not may_replace(earlier, record.page) {

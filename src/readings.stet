@@ -169,4 +169,12 @@ pub fn agree(a: [Word], b: [Word]) -> Bool {
   true
 }
 
+// Whether a page with `others` can do without this reading, and hide no dispute about a number.
+// A reader's later reading takes the place of its earlier one.
+pub fn Reading.is_covered_by(self, others: [Reading]) -> Bool {
+  others.any(other => other.reader == @reader or agree(other.numbers(), @numbers()))
+}
+
+fn Reading.numbers(self) -> List<Word> { @words.filter(word => word.is_number) }
+
 pub fn joined(words: [Word]) -> Text { words.map(word => word.text).join(" ") }
