@@ -43,6 +43,9 @@
 - A page is known by its scan's file name. A different scan of the same name is refused.
 - A page that lacks a vote is read again by the next run, unless the clerk has answered any of it.
   To read any other page again, remove its file from records/.
+- When a page is read again, a reader's new reading replaces its old one. Other readers' old readings
+  still vote, if they differ from the new ones and that makes at most three. If a number would be
+  dropped for lack of room, the saved page stays, and the run says so.
 - A saved page keeps the words and stretches that it was read with. Its doubts follow today's rules,
   and a `read` that skips it brings its list up to date.
 - If two clerks answer the same passage at once, the first answer stands and the second is told.

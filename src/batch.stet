@@ -8,6 +8,7 @@ import tasks
 import ./folder { Conflict, Folder }
 import ./page { Page }
 import ./readers { Limits, Reader }
+import ./readings { Reading, agree }
 import ./record { Record }
 import ./report
 
@@ -59,6 +60,28 @@ fn Batch.read(self, scan: Path) -> Page {
     report.problem(scan.display(), "{failure.reader} has no vote: {failure.reason}")
   }
 
-  page = Page.combine(gathered.readings) else return earlier else fail Unread {}
-  @out.add(name, Record { scan_sha256, page })
+  voting = @with_earlier(gathered.readings, earlier?.readings else [])
+  page = Page.combine(voting) else fail Unread {}
+  kept = @out.add(name, Record { scan_sha256, page })
+  if not voting.all(reading => reading.is_covered_by(kept.readings)) {
+    report.problem(scan.display(), unused_readings)
+  }
+
+  kept
+}
+
+const unused_readings: Text = "this try found other numbers, but the saved readings stay,"
+  + " so check them, or remove its record to read it afresh"
+
+// A reader that only succeeded on an earlier try keeps its vote, if there's room for all such. One
+// that agrees with a new reading is left out, since it may be the same command by another name.
+fn Batch.with_earlier(self, fresh: [Reading], earlier: [Reading]) -> List<Reading> {
+  missing = earlier.filter(reading => {
+    not fresh.any(other => other.reader == reading.reader or agree(other.words, reading.words))
+  })
+
+  if fresh.size + missing.size > 3 { return fresh }
+  (fresh + missing).sorted_by(reading => {
+    @readers.find_where(reader => reader.name == reading.reader) else @readers.size
+  })
 }

@@ -74,7 +74,9 @@ fn may_replace(earlier: Page, page: Page) -> Bool {
   }
 
   is_better = readers.wanted(page.readings) == 0 or page.readings.size > earlier.readings.size
-  needs_rereading(earlier) and is_better
+  needs_rereading(earlier)
+    and is_better
+    and earlier.readings.all(reading => reading.is_covered_by(page.readings))
 }
 
 // Saves a page that has just been read, unless the one that's there should stay. Returns the one

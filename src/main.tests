@@ -91,6 +91,26 @@ test "a number that only the second try disputes goes to the clerk" {
   })
 }
 
+test "a reader that's renamed between tries doesn't agree with itself" {
+  with_tool(() => {
+    set_readers([prints("१५ दिन"), crashes(), crashes()])
+    _ = run_command(read_page)
+    expect run_command(read_page.replace("a=a", "x=a")).stdout
+      == "scans/p.png: 1 doubtful passage, read by a\n"
+  })
+}
+
+test "with no room for an earlier reader's numbers, the page stays in doubt, and the run says so" {
+  with_tool(() => {
+    set_readers([prints("१५ दिन"), crashes(), crashes()])
+    _ = run_command(read_page.replace("a=a", "x=a"))
+    set_readers([prints("१६ दिन"), prints("१६ दीन"), prints("१६ दिन")])
+    result = run_command(read_page)
+    expect result.exit_code == 1 and result.stdout == "scans/p.png: 1 doubtful passage, read by x\n"
+    expect result.stderr.contains("this try found other numbers")
+  })
+}
+
 test "a page that fails doesn't stop the others" {
   with_tool(() => {
     write_file("p.png", "a third scan")
