@@ -52,6 +52,10 @@ test "two readers that return nothing don't agree on a blank page" {
   expect gather_from([prints(""), prints(""), prints("क")]).voters() == "c"
 }
 
+test "nor do two that only reset the terminal's colors" {
+  expect gather_from([prints("\u{1b}[0m"), prints("\u{1b}[0m"), prints("क")]).voters() == "c"
+}
+
 test "a command is split as a shell would split it" {
   expect parse([("a", "ocr -l 'nep eng'")])
     == [Reader { name: "a", program: "ocr", arguments: ["-l", "nep eng"] }]
