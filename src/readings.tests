@@ -11,6 +11,27 @@ test "output with no letter or digit isn't a reading" {
   expect Reading.of("a", each("", " \n", "\u{c}", "\u{feff}", "\u{200b}\u{0}", ". | ।")) is none
 }
 
+// What a command may print that shows no text.
+table Unseen    | text: Str {
+  reset         | "\u{1b}[0m"
+  color         | "\u{1b}[38;5;196m"
+  clear_line    | "\r\u{1b}[2K"
+  show_cursor   | "\u{1b}[?25h"
+  save_cursor   | "\u{1b}7"
+  character_set | "\u{1b}(B"
+  title         | "\u{1b}]0;page 1\u{7}"
+  link          | "\u{1b}]8;;file\u{1b}\\"
+  filler        | "\u{3164}"
+  joiner        | "\u{200d}"
+  page_break    | " \n\u{c}"
+}
+
+test "output is a reading just when some text shows" (before: List<Unseen>, after: List<Unseen>) {
+  shown = each("", "क", "m", "0")
+  output = before.map(part => part.text).join("") + shown + after.map(part => part.text).join("")
+  expect (Reading.of("a", output) is none) == shown.is_empty()
+}
+
 test "a mark that strayed stays with its letter" {
   expect words_of("सूचन ा जार ी \u{0902}").map(word => word.text) == ["सूचन ा", "जार ी \u{0902}"]
 }
