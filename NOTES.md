@@ -29,7 +29,8 @@
 - With no majority, the text has the version of the first listed reader that has any words there.
 - If only one reader could read a page, the whole page is one doubt.
 - Output with no letter or digit counts as nothing, so a page that really is blank is reported as
-  unread. Output that isn't UTF-8 is a failure, and so is leaving a process running.
+  unread. Those in a terminal's escape sequences don't count. Output that isn't UTF-8 is a failure,
+  and so is leaving a process running.
 - Words are compared in Unicode's NFC form, and written as the reader wrote them. ५ and 5 differ.
 - Punctuation that stands beside digits is part of the number. Names of months, and Roman numerals
   in ordinary letters, aren't numbers.

@@ -29,8 +29,8 @@ pub type Reading {
   // Its words are all that the reader printed, in order.
   claim @words.flat_map(word => word.text.word_list()) == printed_words(@text)
 
-// Returns none if there's no letter or digit in the text. For a page that they can't read, readers
-// print such things as a form feed or a few specks.
+// Returns none if no letter or digit shows in the text. For a page that they can't read, readers
+// print such things as a form feed, a few specks or a change of color.
 pub fn Reading.of(reader: Str, text: Str) -> Reading? {
   claim if result is some(reading) { reading.reader == reader and reading.text == text }
 
@@ -39,8 +39,33 @@ pub fn Reading.of(reader: Str, text: Str) -> Reading? {
     every at in 1..reading.words.size { not letters.is_led_by_mark(reading.words[at].text) }
   }
 
-  if not has_letter_or_digit(text) { return none }
+  if not has_letter_or_digit(what_shows(text)) { return none }
   Reading.with_words(reader, text, split(text)) else panic("splitting keeps every word")
+}
+
+// Leaves out a terminal's escape sequences, and characters that have no shape.
+fn what_shows(text: Str) -> Text {
+  var shown = ""
+  for at, part in text.split('\u{1b}').list() {
+    rest = if at == 0 { part } else { after_sequence(part) }
+    for c in rest.chars {
+      if not unicode.is_default_ignorable(c) { shown.push_char(c) }
+    }
+  }
+
+  shown
+}
+
+// Takes what follows an escape character, and skips the sequence that it begins (ECMA-48).
+fn after_sequence(part: Str) -> Str {
+  if part.starts_with("]") { return part.cut('\u{7}').1 else "" }
+  (_, from_last) = if part.strip_prefix("[") is some(parameters) {
+    unicode.split_prefix_where(parameters, c => c is ' '..='?')
+  } else {
+    unicode.split_prefix_where(part, c => c is ' '..='/')
+  }
+
+  from_last.trim_prefix(from_last.first_bytes(1))
 }
 
 // Takes a text that has been split already. Returns none if these aren't its words.
