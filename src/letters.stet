@@ -44,9 +44,18 @@ spec fn is_invisible_code(code: Int) -> Bool {
 pub fn starts_with_mark(word: Str) -> Bool {
   claim result == is_led_by_mark(word)
 
-  for c in word.char_list() {
+  spec chars = utf8_chars(word)
+  spec var skipped = 0
+  for c in word.chars {
+    invariant 0 <= skipped <= chars.size and utf8_chars(_rest) == chars[skipped..]
+    invariant every before in 0..skipped {
+      is_invisible_code(chars[before]) and not is_mark_code(chars[before])
+    }
+
+    prove skipped < chars.size and chars[skipped] == Int(c)
     if is_mark(c) { return true }
     if not is_invisible(c) { return false }
+    spec skipped += 1
   }
 
   false

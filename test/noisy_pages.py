@@ -9,6 +9,7 @@ import time
 
 rng = random.Random(1)
 DIGITS = "०१२३४५६७८९"
+TIME_LIMIT = 120  # Seconds for one page.
 
 
 def letter():
@@ -58,7 +59,8 @@ def combine(name, readings):
         with open(f"{name}.{reader}", "w", encoding="utf-8") as file:
             file.write(text)
         command += ["-r", f"{reader}=cat {name}.{reader}"]
-    summary = subprocess.run(command, check=True, stdout=subprocess.PIPE, text=True).stdout
+    summary = subprocess.run(command, check=True, stdout=subprocess.PIPE, text=True,
+                             timeout=TIME_LIMIT).stdout
     with open(f"out/text/{name}.txt", encoding="utf-8") as file:
         words = file.read().split()
     assert set(words) <= set(" ".join(readings).split()), f"{name} has a word that nobody read"
@@ -114,3 +116,9 @@ print(f"long: {time.monotonic() - start:.1f} s")
 combine("unrelated", [" ".join(letter() + letter() for _ in range(5000)) for _ in range(3)])
 combine("stuck", ["क " * 20000, "क ख " * 3000, "क"])
 combine("unspaced", ["क" * 1_300_000, "ख" * 1_300_000, "छ" * 1_300_000])
+
+# One that's stuck on any kind of thing that the rules look at, until it has nearly filled
+# --max-bytes. Work that grew with the square of that would run far past the time limit.
+for number, unit in enumerate(["साता", "एक ा", "क्", "\u0951\u093c", "\u200d", "tenant-", " ।", "\x1b[0m"]):
+    stuck = "यो १ " + unit * (4_000_000 // len(unit.encode()))
+    combine(f"repeated{number}", [stuck, "यो साता", "यो साता"])
