@@ -60,6 +60,19 @@ test "spellings that vary are the same number" {
   expect is_spelled_out(each("दुइ", "सुन्य", "वीस", "आट", "हजा\u{200b}र", "TEN"))
 }
 
+test "two readers don't outvote one on a number that has another spelling" {
+  (a, b) = each(
+    ("पंध्र", "संताउन्न"),
+    ("करो\u{95c}", "कठोर"),
+    ("उनान्चास", "अठाइस"),
+    ("पचीस", "पैंसठी"),
+    ("fortieth", "fiftieth"),
+    ("\u{fb01}ve", "fire"),
+  )
+
+  expect is_asked(a, b) and is_asked(b, a)
+}
+
 test "the ordinary words of a notice are left to the vote" {
   notice = """
     नेपाल सरकार गृह मन्त्रालय जिल्ला प्रशासन कार्यालय विषयमा छलफल भएको सदस्य प्रतिनिधि छोरा छात्रवृत्ति
