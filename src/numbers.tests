@@ -73,6 +73,36 @@ test "two readers don't outvote one on a number that has another spelling" {
   expect is_asked(a, b) and is_asked(b, a)
 }
 
+test "every number word counts, however one of its letters is written" {
+  (usual, other) = each(
+    ("न्त", "\u{902}त"),
+    ("न्द", "\u{902}द"),
+    ("न्ध", "\u{902}ध"),
+    ("न्स", "\u{902}स"),
+    ("न्च", "\u{902}च"),
+    ("न्च", "ञ्च"),
+    ("ञ्च", "न्च"),
+    ("न्ठ", "\u{902}ठ"),
+    ("न्ठ", "ण्ठ"),
+    ("ट्ठ", "ठ"),
+    ("ज", "\u{95b}"),
+    ("ड", "\u{95c}"),
+    ("ढ", "\u{95d}"),
+    ("fi", "\u{fb01}"),
+    ("st", "\u{fb06}"),
+  )
+
+  expect listed_words().filter(word => not is_spelled_out(word.replace(usual, other))) == []
+}
+
+test "the English tens count as ordinals too" {
+  for word in english.words() { expect is_spelled_out(word.replace("ty", "tieth")) }
+}
+
+test "a symbol that stands for letters doesn't hide the number after it" {
+  expect is_spelled_out(each("₨छ", "№five"))
+}
+
 test "the ordinary words of a notice are left to the vote" {
   notice = """
     नेपाल सरकार गृह मन्त्रालय जिल्ला प्रशासन कार्यालय विषयमा छलफल भएको सदस्य प्रतिनिधि छोरा छात्रवृत्ति
