@@ -29,16 +29,18 @@ const nepali = """
   असी एकासी बयासी त्रियासी चौरासी पचासी छयासी सतासी अठासी उनान्नब्बे
   नब्बे एकानब्बे बयानब्बे त्रियानब्बे चौरानब्बे पन्चानब्बे छयानब्बे सन्तानब्बे अन्ठानब्बे उनान्सय
   पन्द्र चौवालीस सच्चालीस चौवन्न बैसट्ठी छैसट्ठी अस्सी
+  पंध्र पंद्र उन्नीस एकाइस एक्कीस पचीस सताइस अठाइस संताउन्न अठाउन्न अण्ठाउन्न सट्ठी सठी
+  उनंचास उनञ्चास उनान्चास उनांचास उनाञ्चास
   सय हजार लाख करोड अर्ब अरब खर्ब खरब आधा डेढ साढे सवा पौने अढाई तिहाइ चौथाइ
   एउटा दुइटा दुवै पहिलो दोस्रो तेस्रो चौथो छैटौँ नवौँ प्रथम द्वितीय तृतीय चतुर्थ
-  एउटै दोब्बर तेब्बर अर्ध द्वि द्वै त्रै त्रिवर्षीय चौमासिक पञ्च
+  एउटै दोब्बर तेब्बर अर्ध द्वि द्वै त्रै त्रिवर्षीय चौमासिक पञ्च पन्च पंच षष्ठ सप्तम अष्टम नवम
   """
 
 const english = """
   zero one two three four five six seven eight nine ten eleven twelve thirteen fourteen fifteen
   sixteen seventeen eighteen nineteen twenty thirty forty fifty sixty seventy eighty ninety
   hundred thousand lakh crore million billion half quarter
-  first second third fifth eighth ninth twelfth twentieth thirtieth
+  first second third fifth eighth ninth twelfth twentieth thirtieth fortieth fiftieth
   """
 
 // Common words that only look as if they had a number in them. One that's missing costs a question.
@@ -87,8 +89,10 @@ fn is_number_at(part: Str, at: Int, known: Str) -> Bool {
 
 // Splits at punctuation, and evens out the spellings that vary from one notice to the next.
 fn folded_words(text: Str) -> List<Text> {
+  // The split comes first, since a symbol such as ₨ would be decomposed into letters.
+  spaced = unicode.split_where(text, c => unicode.is_punctuation_or_symbol(c)).join(" ")
   var folded = ""
-  for c in text.chars {
+  for c in unicode.nfkd(spaced).chars {
     if letters.is_invisible(c) { continue }
     match c {
       '\u{901}' | '\u{902}' | '\u{93c}' => {}   // Nasals and nukta.
@@ -98,7 +102,7 @@ fn folded_words(text: Str) -> List<Text> {
       'श' | 'ष' => folded.push_char('स')
       'व' => folded.push_char('ब')
       'ठ' => folded.push_char('ट')
-      else => folded.push_char(if unicode.is_punctuation_or_symbol(c) { ' ' } else { c })
+      else => folded.push_char(c)
     }
   }
 
