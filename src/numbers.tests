@@ -27,6 +27,11 @@ test "two readers don't outvote one on a number that's part of a word" {
   expect is_asked(a, b) and is_asked(b, a)
 }
 
+test "a sign isn't dropped as a speck because another stands between it and the digits" {
+  (a, b) = each(("- ₹ १५", "₹ १५"), ("( १५ ) %", "( १५ )"))
+  expect is_asked(a, b) and is_asked(b, a)
+}
+
 test "a number is still one when its mark has strayed" {
   gap = each(Gap.all).text
   expect is_asked("च{gap}\u{93e}र", "बार")
