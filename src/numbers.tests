@@ -32,6 +32,26 @@ test "a sign isn't dropped as a speck because another stands between it and the 
   expect is_asked(a, b) and is_asked(b, a)
 }
 
+table Sign | text: Str {
+  minus    | "-"
+  rupee    | "₹"
+  percent  | "%"
+  bracket  | ")"
+  point    | "."
+  danda    | "।"
+}
+
+test "any sign that a reader misses around digits is asked about, with or without spaces" (
+  signs: [Sign; 4],
+) {
+  space = each("", " ")
+  var whole = signs.map(sign => copy sign.text)
+  whole.insert(each(0..5), "१५")
+  var short = copy whole
+  _ = short.remove(each(0..5))
+  expect is_asked(whole.join(space), short.join(space))
+}
+
 test "a number is still one when its mark has strayed" {
   gap = each(Gap.all).text
   expect is_asked("च{gap}\u{93e}र", "बार")
