@@ -32,8 +32,8 @@
   unread. Those in a terminal's escape sequences don't count. Output that isn't UTF-8 is a failure,
   and so is leaving a process running.
 - Words are compared in Unicode's NFC form, and written as the reader wrote them. ५ and 5 differ.
-- Punctuation that stands beside digits is part of the number. Names of months, and Roman numerals
-  in ordinary letters, aren't numbers.
+- A run of punctuation that stands beside digits, on their line, is part of the number. Names of
+  months, and Roman numerals in ordinary letters, aren't numbers.
 - छ and the English numbers only count at the start of a word, or after punctuation in it. A number
   word doesn't count if a mark changes its last letter (छोरा), except as in सातौँ and सातै.
 - A mark that follows a space or a line break joins the word before it, on that word's line.

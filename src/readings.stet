@@ -77,11 +77,12 @@ pub fn Reading.with_words(reader: Str, text: Str, written: [Written]) -> Reading
     }
   }
 
+  is_beside_digits = beside_digits(written)
   words = List.filled_by(written.size, at => Word {
     text: written[at].text,
     key: unicode.nfc(written[at].text),
     line: written[at].line,
-    is_number: is_number(written, at),
+    is_number: is_beside_digits[at] or numbers.is_spelled_out(written[at].text),
   })
 
   if not is_split_of(text, words) or not words.any(word => has_letter_or_digit(word.text)) {
@@ -143,15 +144,28 @@ fn split(text: Str) -> List<Written> {
   words
 }
 
-// Punctuation beside digits is part of the number, as in "१२ . ५" or "२०८० । ५".
-fn is_number(words: [Written], at: Size) -> Bool {
-  require at < words.size
+// For each word, whether it has digits, or only punctuation leads from it to some on its line.
+// That's part of the number, as in "१२ . ५", "२०८० । ५" or "- ₹ १५".
+fn beside_digits(words: [Written]) -> List<Bool> {
+  claim result.size == words.size
+  claim every at, word in words {
+    if numbers.has_digit(word.text) { result[at] }
+  }
 
-  word = words[at]
-  if numbers.has_digit(word.text) or numbers.is_spelled_out(word.text) { return true }
-  neighbors = words[max(at - 1, 0)..min(at + 2, words.size)]
-  not has_letter(word.text)
-    and neighbors.any(other => other.line == word.line and numbers.has_digit(other.text))
+  var found = words.map(word => numbers.has_digit(word.text))
+  for at in 1..words.size {
+    if found[at - 1] and extends_number(words[at], words[at - 1]) { found[at] = true }
+  }
+
+  for at in reverse 1..words.size {
+    if found[at] and extends_number(words[at - 1], words[at]) { found[at - 1] = true }
+  }
+
+  found
+}
+
+fn extends_number(word: Written, number: Written) -> Bool {
+  word.line == number.line and not has_letter(word.text)
 }
 
 fn has_letter(piece: Str) -> Bool { piece.chars.any(c => unicode.is_letter(c)) }
