@@ -61,6 +61,16 @@ test "a poor first reading doesn't pull apart two that agree" {
   expect combined(["दिन कार्यालय दिनभित्र दिनभित्र दिनभित्र १६", right, right]).words().count() == 3
 }
 
+test "a word that one reader found isn't dropped along with its misread neighbor" {
+  page = page_of(["यो निवेदन हो", "यो निवेदन हो", "यो निवेद हुँदैन हो"])
+  expect page.open_doubts().map(stretch => page.doubt(stretch)) == [:left_out]
+}
+
+test "lines that different readers missed aren't run together by a letter that they share" {
+  page = page_of(["यो\nभित्र प्रशासन", "यो\nवडा छात्रवृत्ति\nभित्र प्रशासन", "यो\nवडा छात्रवृत्ति"])
+  expect page.open_doubts().is_empty() and text_of(page) == "यो\nवडा छात्रवृत्ति\nभित्र प्रशासन\n"
+}
+
 test "a vowel sign that two readers saw isn't dropped because a line broke before it" {
   page = page_of(["यो सूचन\nा हो", "यो सूचन हो", "यो सूचना हो"])
   expect page.open_doubts() == [1]
