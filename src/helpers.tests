@@ -27,6 +27,12 @@ pub table Token | text: Str {
   stray_mark    | "\u{93e}"
 }
 
+// Each has three letters or more, and many have some in common. None is a number.
+pub const long_words: List<Text> = """
+  नेपाल सरकार मन्त्रालय प्रशासन कार्यालय सदस्य प्रतिनिधि छात्रवृत्ति निवेदन जानकारी गराइन्छ सूचना
+  """.words()
+  .map(word => copy word)
+
 // What a reader may put between a letter and its mark.
 pub table Gap    | text: Str {
   closed         | ""

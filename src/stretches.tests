@@ -1,4 +1,5 @@
-import ./helpers { Token, generated_readings, readings_of }
+import unicode
+import ./helpers { Token, generated_readings, long_words, readings_of }
 
 // Shows each stretch as its versions, with slashes between them.
 fn stretches_of(texts: [Str]) -> List<Text> {
@@ -22,6 +23,26 @@ test "a word that's split or run together stays in one stretch" {
   expect stretches_of(["का र्या लयबाट", "कार्यालयबाट"]) == ["का र्या लयबाट/कार्यालयबाट"]
   expect stretches_of(["जिल्लाप्र शासन", "जिल्ला प्रशासन"]) == ["जिल्लाप्र शासन/जिल्ला प्रशासन"]
   expect stretches_of(["हो ।", "हो।", "हो ।"]) == ["हो ।/हो।/हो ।"]
+}
+
+test "a whole word has a stretch of its own, whatever letters it shares with its neighbor" {
+  for word in long_words {
+    clipped = unicode.first_graphemes(word, unicode.grapheme_count(word) - 1)
+    for next in long_words.filter(other => other != word) {
+      expect stretches_of([word, "{word} {next}", next]) == ["{word}/{word}/", "/{next}/{next}"]
+      expect stretches_of([word, word, "{clipped} {next}"])
+        == ["{word}/{word}/{clipped}", "//{next}"]
+    }
+  }
+}
+
+test "a word's pieces share a stretch, wherever it's split" {
+  for word in long_words {
+    for size in 1..unicode.grapheme_count(word) {
+      start = unicode.first_graphemes(word, size)
+      expect stretches_of(["{start} {word.trim_prefix(start)}", word]).size == 1
+    }
+  }
 }
 
 test "lines that one reader missed are a stretch each" {
