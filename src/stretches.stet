@@ -67,7 +67,11 @@ fn shares_a_word(a: Column, b: Column) -> Bool {
       if distance(a, i, j) == 0 or distance(b, i, j) == 0 { continue }
       apart = distance(a, i, j) + distance(b, i, j)
       unrelated = max(both.cells[i].letters.size, both.cells[j].letters.size) * letters.letter_cost
-      if distance(both, i, j) < min(apart, unrelated) { return true }
+      together = distance(both, i, j)
+
+      // A word that takes them further apart isn't a piece of its neighbor, and has its own vote.
+      is_piece = together <= paired_distance(a, i, j) + paired_distance(b, i, j)
+      if is_piece and together < min(apart, unrelated) { return true }
     }
   }
 
@@ -76,6 +80,12 @@ fn shares_a_word(a: Column, b: Column) -> Bool {
 
 fn distance(column: Column, i: Size, j: Size) -> Int {
   letters.distance(column.cells[i].letters, column.cells[j].letters)
+}
+
+// It's 0 unless both readers have words there.
+fn paired_distance(column: Column, i: Size, j: Size) -> Int {
+  is_paired = column.cells[i].word_count > 0 and column.cells[j].word_count > 0
+  if is_paired { distance(column, i, j) } else { 0 }
 }
 
 fn join(a: Column, b: Column) -> Column {
