@@ -71,6 +71,17 @@ test "lines that different readers missed aren't run together by a letter that t
   expect page.open_doubts().is_empty() and text_of(page) == "यो\nवडा छात्रवृत्ति\nभित्र प्रशासन\n"
 }
 
+test "neighboring lines that the two closest readers each missed are both kept" {
+  page = page_of([
+    "सूचना\nनेपाल सरकार\nयो नै हो र दिन भित्र आउनु",
+    "सूचना\nगृह मन्त्रालय\nयो नै हो र दिन भित्र आउनु",
+    "सूचना\nनेपाल सरकार\nगृह मन्त्रालय\nयो नै हो र दीन भीत्र आऊनु",
+  ])
+
+  expect text_of(page) == "सूचना\nनेपाल सरकार\nगृह मन्त्रालय\nयो नै हो र दिन भित्र आउनु\n"
+  expect page.open_doubts().is_empty()
+}
+
 test "a vowel sign that two readers saw isn't dropped because a line broke before it" {
   page = page_of(["यो सूचन\nा हो", "यो सूचन हो", "यो सूचना हो"])
   expect page.open_doubts() == [1]
