@@ -1,4 +1,4 @@
-import ./helpers { Gap, Token, generated_readings, page_of }
+import ./helpers { Gap, Token, generated_readings, long_words, page_of }
 import ./readings { joined }
 
 fn combined(texts: [Str]) -> Text { Transcript.of(page_of(texts)).text() }
@@ -80,6 +80,19 @@ test "neighboring lines that the two closest readers each missed are both kept" 
 
   expect text_of(page) == "सूचना\nनेपाल सरकार\nगृह मन्त्रालय\nयो नै हो र दिन भित्र आउनु\n"
   expect page.open_doubts().is_empty()
+}
+
+test "whichever lines two readers miss, a third that has them all restores the page" {
+  lines = long_words.chunks(each(1, 2, 3)).map(words => words.join(" ") + "\n")
+  first = each(0..4)
+  second = (first + each(1..4)) % 4
+  whole = lines.join("") + "यो नै हो र दिन भित्र आउनु होला\n"
+
+  // Its misspellings make the third the odd one out.
+  var texts: List<Text> = [whole.replace(lines[first], ""), whole.replace(lines[second], "")]
+  texts.insert(each(0..3), whole.replace("दिन भित्र आउनु होला", "दीन भीत्र आऊनु हौला"))
+  page = page_of(texts.map(text => text[..]))
+  expect text_of(page) == whole and page.open_doubts().is_empty()
 }
 
 test "a vowel sign that two readers saw isn't dropped because a line broke before it" {
