@@ -13,10 +13,65 @@ pub data Column { cells: List<Cell>, starts_line: Bool }
 
 // Each column has a cell for each reading, and each reading's words appear once, in order.
 pub fn columns(all: [Reading]) -> List<Column> {
+  sides = all.map(reading => columns_of(reading))
   order = closest_first(all)
+  draft = align_in_order(sides, order)
+  [first, second, third] = order else return draft
+
+  // Where the first two leave out different things, only the third shows how their words fit
+  // together. So each passage begins with whichever pair leads to the most agreement.
+  var aligned = List<Column>(), done = [0; 3]
+  for passage in take passages(draft) {
+    var parts = List<List<Column>>()
+    for reader, side in sides {
+      start = done[reader]
+      done[reader] += passage.sum(column => column.cells[reader].word_count)
+      parts.push(side[start..done[reader]])
+    }
+
+    var best = passage
+    if best.any(column => column.cells[first] != column.cells[second]) {
+      for other_order in [[first, third, second], [second, third, first]] {
+        other = align_in_order(parts, other_order)
+        if agreement(other) > agreement(best) { best = other }
+      }
+    }
+
+    aligned.append(best)
+  }
+
+  aligned
+}
+
+// Splits three readings wherever they all have the same two words before and after.
+fn passages(aligned: [Column]) -> List<List<Column>> {
+  var found = List<List<Column>>(), start = 0
+  for at in 2..aligned.size - 1 {
+    around = aligned[at - 2..at + 2]
+    if around.all(column => column.has_same_word(0, 1) and column.has_same_word(0, 2)) {
+      found.push(aligned[start..at])
+      start = at
+    }
+  }
+
+  found.push(aligned[start..])
+  found
+}
+
+// How often two of three readers have the same word in the same column.
+fn agreement(aligned: [Column]) -> Int {
+  aligned.sum(column => [(0, 1), (0, 2), (1, 2)].count(((i, j)) => column.has_same_word(i, j)))
+}
+
+fn Column.has_same_word(self, i: Int, j: Int) -> Bool {
+  not @cells[i].letters.is_empty() and @cells[i].letters == @cells[j].letters
+}
+
+// Adds one reader's words at a time.
+fn align_in_order(sides: [List<Column>], order: [Size]) -> List<Column> {
   var aligned = List<Column>()
   for width, reader in order {
-    added = columns_of(all[reader])
+    added = sides[reader]
     aligned = merge(aligned, width, added, steps_in_parts(aligned, added, max_table_size))
   }
 
@@ -28,8 +83,8 @@ pub fn columns(all: [Reading]) -> List<Column> {
   aligned
 }
 
-// The first two are aligned for good before the third is seen. If a poor reading were one of them,
-// it could pull apart two that agree.
+// The first two are aligned before the third is seen. If a poor reading were one of them, it could
+// pull apart two that agree.
 fn closest_first(all: [Reading]) -> List<Size> {
   keys = all.map(reading => reading.words.map(word => word.key))
   var pairs = List<(Size, Size)>()
