@@ -95,6 +95,19 @@ test "whichever lines two readers miss, a third that has them all restores the p
   expect text_of(page) == whole and page.open_doubts().is_empty()
 }
 
+test "a word that two readers found isn't outvoted twice, once in each of two places" {
+  page =
+    page_of(["यो सरकार प्रतिनिधि गराइन्छ गृह", "यो सरकार मन्त्रालय गराइन्छ गृह", "यो प्रतिनिधि मन्त्रालय गृह"])
+
+  expect is_used_or_asked(page, "मन्त्रालय")
+}
+
+fn is_used_or_asked(page: Page, text: Str) -> Bool {
+  text_of(page).words().has(text) or page.open_doubts().any(stretch => {
+    page.versions(stretch).any(version => version.any(word => word.text == text))
+  })
+}
+
 test "a vowel sign that two readers saw isn't dropped because a line broke before it" {
   page = page_of(["यो सूचन\nा हो", "यो सूचन हो", "यो सूचना हो"])
   expect page.open_doubts() == [1]
