@@ -102,6 +102,23 @@ test "a word that two readers found isn't outvoted twice, once in each of two pl
   expect is_used_or_asked(page, "मन्त्रालय")
 }
 
+test "if no word is missed by more than one reader, each is in the text or on the list" {
+  words = long_words[each(0, 3, 7)..].first_items(5)
+
+  // Two bits for each word say which reader missed it, and 3 is for nobody.
+  for missed in 0..1 << 10 {
+    var texts: List<Text> = ["यो", "यो", "यो"]
+    for at, word in words {
+      for reader in 0..3 {
+        if reader != ((missed >> (2 * at)) & 3) { texts[reader].add(" {word}") }
+      }
+    }
+
+    page = page_of(texts.map(text => text[..]))
+    expect words.filter(word => not is_used_or_asked(page, word)) == []
+  }
+}
+
 fn is_used_or_asked(page: Page, text: Str) -> Bool {
   text_of(page).words().has(text) or page.open_doubts().any(stretch => {
     page.versions(stretch).any(version => version.any(word => word.text == text))
