@@ -26,6 +26,8 @@
 - Two readers outvote one on anything but a number. But if two have nothing where the third has
   words, the words are left out for now and the clerk is asked. Stray punctuation is just dropped.
   A mark with no letter counts as a word there.
+- If two readers would each be outvoted on the same word, with nothing that all agree on in between,
+  the clerk is asked about that whole passage.
 - With no majority, the text has the version of the first listed reader that has any words there.
 - If only one reader could read a page, the whole page is one doubt.
 - Output with no letter or digit counts as nothing, so a page that really is blank is reported as

@@ -2,6 +2,7 @@
 import ./align { Cell, Column }
 import ./letters
 import ./readings { Reading, Word, agree }
+import ./vote
 
 // A place on the page, as the number of words that come before it in each reading.
 pub type Cut = List<Size>
@@ -25,7 +26,46 @@ pub fn cuts(all: [Reading]) -> List<Cut> {
     kept.push(cut)
   }
 
-  kept
+  join_misplaced_words(all, kept)
+}
+
+// Two readers' copies of a word can land in different stretches, and be outvoted one at a time.
+// Unless all the readers agree on something in between, those stretches become one, for the clerk.
+fn join_misplaced_words(all: [Reading], found: [Cut]) -> List<Cut> {
+  var kept: List<Int> = [0]
+  var last_outvoted = Map<Text, (Size, Int)>()  // Each word's reader and stretch.
+  for at in 0..found.size - 1 {
+    stretch = versions(all, found[at], found[at + 1])
+    if stretch.all(version => agree(version, stretch[0])) { last_outvoted = Map() }
+    for (reader, key) in outvoted_words(stretch) {
+      if last_outvoted.get(key) is some((other, start)) and other != reader {
+        while kept[kept.size - 1] > start { kept.truncate(kept.size - 1) }
+      }
+
+      last_outvoted[key] = (reader, at)
+    }
+
+    kept.push(at + 1)
+  }
+
+  kept.map(at => found[at])
+}
+
+// The reader and the key of each word that the vote would drop without asking.
+fn outvoted_words(stretch: [List<Word>]) -> List<(Size, Text)> {
+  if vote.doubt(stretch) is not none { return [] }
+  used = stretch[vote.best(stretch)]
+  var dropped = List<(Size, Text)>()
+  for reader, version in stretch {
+    if agree(version, used) { continue }
+    for word in version {
+      if word.has_content() and not used.any(other => other.key == word.key) {
+        dropped.push((reader, word.key))
+      }
+    }
+  }
+
+  dropped
 }
 
 // What each reader has between two cuts.
