@@ -18,7 +18,10 @@ test "whatever a reader prints, its record can be opened" (output: Text) {
 test "a damaged record is refused, or else can be shown" (position: u16, new_byte: u8) {
   var bytes =
     Record { scan_sha256: "00", page: page_of(["x 1 y", "x 2", "x 1 z"]) }.encode().into_bytes()
-  bytes[Int(position) % bytes.size] = new_byte
+  at = Int(position) % bytes.size
+
+  // Nearly any byte makes it unreadable, so this also tries the changes that are likeliest to pass.
+  bytes[at] = each(new_byte, bytes[at] ^ 1, '0')
   record = Record.decode(bytes) else return
   expect report.doubt_list(record.page).contains("read by")
 }
