@@ -30,6 +30,11 @@ fn Folder.text_path(self, name: Str) -> Path { "{@top}/text/{name}.txt" }
 fn Folder.doubts_path(self, name: Str) -> Path { "{@top}/doubts/{name}.txt" }
 fn Folder.record_path(self, name: Str) -> Path { "{@top}/records/{name}.json" }
 
+fn Folder.edited_path(self, name: Str, text: [u8]) -> Path {
+  version = codec.hex(sha256.sha256(text)[..4])
+  "{@top}/edited/{name}.{version}.txt"
+}
+
 // It's only held while files are written, and never while a reader or the clerk is at work.
 fn Folder.lock(self) -> io.Lock { io.lock("{@top}/") }
 
@@ -166,6 +171,11 @@ fn Folder.save_text(self, name: Str, page: Page) {
 }
 
 fn Folder.save_doubts(self, name: Str, page: Page) {
+  claim if succeeds { io.save returned _ }
+  claim before io.save(path, list, _) {
+    path == @doubts_path(name) and list == report.doubt_list(page)
+  }
+
   io.save(@doubts_path(name), report.doubt_list(page))
 }
 
@@ -181,12 +191,13 @@ fn Folder.save_record(self, name: Str, record: Record) {
 // If no reading is right, the clerk may well correct the text in an editor. That version is copied
 // to edited/ before it's replaced.
 fn Folder.keep_hand_edits(self, name: Str, new_page: Page) {
+  claim before io.save(path, text, _) { path == @edited_path(name, text) }
+
   found = io.read(@text_path(name)) catch io.Error { reason: :missing, .. } { return }
   if found == transcript.text_of(new_page) { return }
   if @load(name) is some(record) and found == transcript.text_of(record.page) { return }
 
-  version = codec.hex(sha256.sha256(found)[..4])
-  kept: Path = "{@top}/edited/{name}.{version}.txt"
+  kept = @edited_path(name, found)
   io.make_folders("{@top}/edited")
   io.save(kept, found)
   report.problem(name, "its text had been changed, and that version is now {kept.display()}")

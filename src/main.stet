@@ -7,10 +7,11 @@ import sockets
 import ./batch { Batch }
 import ./folder { Folder }
 import ./readers
+import ./readings
 import ./report
 import ./review
 
-// So every text is written by save_text, and its claims cover them all.
+// Each of these that saves a file claims which one, so save_text's claims cover every text.
 claim never uses files except [
   exec.run,  // The readers are other programs, which can do as they like.
   files.read,
@@ -26,6 +27,9 @@ claim never uses files except [
 // Every record is saved by way of add or answer, whose claims keep the clerk's answers.
 claim never uses folder.Folder.save_record except [folder.Folder.save]
 claim never uses folder.Folder.save except [folder.Folder.add, folder.Folder.answer]
+
+// Output only gets a vote by way of judge, whose claims refuse a reader that failed.
+claim never uses readings.Reading.with_words except [readers.judge, folder.Folder.load]
 
 // Combines what several text recognition commands make of each scanned page.
 type Action =
