@@ -8,8 +8,14 @@
   includes छ, which means both "six" and "is", since a needless question costs less than a wrong sum.
   So is a word that has a number in it, such as तीनमहिने, unless it's a listed lookalike such as
   छलफल. A Nepali speaker should check both lists in src/numbers.stet.
-- **May a gap between a letter and its mark be closed up?** No reader would have written the result,
-  so for now `सूचन ा` is one word that keeps its space, and differs from `सूचना` in a vote.
+- **May a gap between a letter and its mark be closed up?** Perhaps no reader wrote the result, so
+  for now `सूचन ा` is one word that keeps its space, and differs from `सूचना` in a vote. So two readers
+  with the gap outvote one without. The closed word could be used there, or the clerk asked.
+- **May the clerk keep more than one reading of a passage?** For now it's just one. If a page has
+  only two readings, and each lacks a line that's next to the one the other lacks, the two lines are
+  offered as rivals, and the rest has to be typed into the text by hand.
+- **Should the third reader check every page that has a number?** The spec calls on it when the first
+  two differ, so for now a number that they both misread in the same way isn't noticed.
 
 ## Rules that must always hold
 1. Every word in a transcription was read on that page by at least one reader.

@@ -42,8 +42,8 @@ minutes) or prints over `--max-bytes` (4 MiB) has failed. A clerk can review whi
 read.
 
 The exit code is 1 if some page couldn't be read, or lacks a vote because a reader failed, or has a
-damaged record. It's 2 for a mistake in the command line or a folder that can't be used. Doubts
-aren't errors.
+damaged record. It's 2 for a mistake in the command line or a folder that can't be used, and 101 if
+`read` couldn't print its summary. Doubts aren't errors.
 
 ## How sure it is
 **Proved:**
@@ -62,6 +62,9 @@ aren't errors.
   whole words. Which characters are marks is only tested.
 - *Failed readers.* Every reading that votes has words in it, and output is only made into a reading
   if its command exited with 0 and all of it arrived.
+- *Reading again.* A saved page is only replaced if each of its readers has a reading in the new one,
+  or had the same numbers as one that has. That the two tries' readings are put together is only
+  tested.
 - *Answers.* The record is written and synced before the clerk is told that an answer is saved. An
   answer changes no other in the record that was found, and a record that's found with an answer
   isn't replaced by a new reading. If a record from this release opens, it has the answers that it
@@ -74,11 +77,14 @@ counts as damaged, and a new page that did would stop the program.
 **Only tested,** besides what's named above:
 - That punctuation beside digits is part of the number, that a word or a mark which only one reader
   found is asked about, and that the list and `review` show every open doubt with every reading.
-- Which readers are called, and stopping them with all that they started.
+- Which readers are called, which output counts as nothing, and stopping readers with all that they
+  started.
 - That saved answers survive crashes and power cuts, and other clerks and runs at the same time.
 - That records from the first release still open with their answers.
 - How good the alignment is. On made-up pages with about 6% of the words and 2% of the lines damaged
   by each reader, the result has a quarter of the best reader's errors, and one doubt for every 50
   words. It hasn't been tried with real recognition programs.
 
-A mistake that the first two readers both make isn't noticed, even in a number.
+A mistake that the first two readers both make isn't noticed, even in a number. And where different
+readers leave out neighboring words or lines, a word that's repeated there, a short line that
+resembles the next, or a punctuation mark can be lost without a question.
