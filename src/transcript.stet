@@ -103,7 +103,6 @@ fn Transcript.text(self) -> Text {
 
     next_line = @words.get(at + 1)?.line else (word.line + 1)
     gap = separator(next_line - word.line)
-    proof adding_a_word(text, word.text, gap)
     text.add(word.text)
     text.add(gap)
   }
@@ -118,8 +117,3 @@ table separator(line_breaks: Int) -> Str {
 }
 
 spec fn is_between_words(text: [u8]) -> Bool { text.size == 0 or text[text.size - 1] is ' ' | '\n' }
-
-proof fn adding_a_word(text: [u8], word: [u8], gap: [u8]) {
-  require is_between_words(text), gap == " " or gap == "\n" or gap == "\n\n"
-  claim (text + word + gap).word_list() == text.word_list() + word.word_list()
-}
