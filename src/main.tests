@@ -111,6 +111,20 @@ test "with no room for an earlier reader's numbers, the page stays in doubt, and
   })
 }
 
+test "a name that two readers found doesn't vanish from a list unasked" {
+  (first, second, third) = each(
+    ("राम प्रसाद मगर", "सीता मगर", "रीता कुमारी मगर"),
+    ("राम प्रसाद शर्मा", "राम थापा", "राम बहादुर थापा"),
+  )
+
+  with_tool(() => {
+    lists = ["{first}\n{third}", "{second}\n{third}", "{first}\n{second}"]
+    set_readers(lists.map(list => prints("जग्गाधनीको नाम\n{list}\nप्रमुख जिल्ला अधिकारी\n")))
+    expect run_command(read_page)
+      == CommandResult { stdout: "scans/p.png: 1 doubtful passage, read by a, b, c\n" }
+  })
+}
+
 test "a page that fails doesn't stop the others" {
   with_tool(() => {
     write_file("p.png", "a third scan")
