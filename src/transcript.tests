@@ -1,3 +1,4 @@
+import random
 import ./helpers { Gap, Token, generated_readings, long_words, page_of }
 import ./readings { joined }
 
@@ -123,6 +124,37 @@ fn is_used_or_asked(page: Page, text: Str) -> Bool {
   text_of(page).words().has(text) or page.open_doubts().any(stretch => {
     page.versions(stretch).any(version => version.any(word => word.text == text))
   })
+}
+
+// Each is a word or a letter away from several others, at its start, middle or end.
+const similar_names: List<Text> = ["राम", "सीता", "रीता", "श्री राम"].flat_map(first => {
+  ["", " प्रसाद", " कुमारी"].flat_map(middle => {
+    ["मगर", "थापा", "थापा मगर"].map(last => "{first}{middle} {last}")
+  })
+})
+
+test "if each name in a list is missed by one reader, the text has them all or the clerk is asked" {
+  var rng = random.new(each(1, 2, 3))
+  for _ in 0..1000 {
+    var names = copy similar_names
+    rng.shuffle(edit names)
+    names.truncate(2 + rng.below(5))
+
+    var texts: List<Text> = List.filled(3, "नामावली\n")
+    for name in names {
+      missed_by = rng.below(3)
+      for reader in 0..3 {
+        if reader != missed_by { texts[reader].add("{name}\n") }
+      }
+    }
+
+    page = page_of(texts.map(text => text[..]))
+    if not page.open_doubts().is_empty() { continue }
+
+    // Line breaks aren't voted on, so they don't count.
+    words = text_of(page).replace("\n", " ")
+    expect names.filter(name => not words.contains(" {name} ")) == []
+  }
 }
 
 test "a vowel sign that two readers saw isn't dropped because a line broke before it" {
