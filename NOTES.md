@@ -27,6 +27,8 @@
 5. A letter is never parted from its marks.
 6. Once the clerk has been told that an answer is saved, it isn't lost to a crash, to another run,
    to another clerk or to a later release.
+7. On a newly read page, a line that two readers have word for word is never overruled in both without
+   a question, unless a line that all agree on stands between them.
 
 ## Other rules
 - Two readers outvote one on anything but a number. But if two have nothing where the third has
@@ -34,6 +36,9 @@
   A mark with no letter counts as a word there.
 - If two readers would each be outvoted on the same word, with nothing that all agree on in between,
   the clerk is asked about that whole passage.
+- A line is overruled if the vote changes, drops or adds a word in it unasked. A word that's added at
+  either end counts, unless the other readers break the line there. The clerk gets one passage, with
+  the whole of both copies. A line that all agree on has to be a whole line for every reader.
 - With no majority, the text has the version of the first listed reader that has any words there.
 - If only one reader could read a page, the whole page is one doubt.
 - Output with no letter or digit counts as nothing, so a page that really is blank is reported as

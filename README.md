@@ -77,6 +77,7 @@ counts as damaged, and a new page that did would stop the program.
 **Only tested,** besides what's named above:
 - That punctuation beside digits is part of the number, that a word or a mark which only one reader
   found is asked about, and that the list and `review` show every open doubt with every reading.
+- That a line which two readers have isn't overruled in both without a question (see below).
 - Which readers are called, which output counts as nothing, and stopping readers with all that they
   started.
 - That saved answers survive crashes and power cuts, and other clerks and runs at the same time.
@@ -86,5 +87,10 @@ counts as damaged, and a new page that did would stop the program.
   words. It hasn't been tried with real recognition programs.
 
 A mistake that the first two readers both make isn't noticed, even in a number. And where different
-readers leave out neighboring words or lines, a word that's repeated there, a short line that
-resembles the next, or a punctuation mark can be lost without a question.
+readers leave out neighboring words, a word that's repeated there, or a punctuation mark, can be lost
+without a question.
+
+A missed line can be taken for a misreading of one that resembles it, as in a list of names. If two
+readers have the line word for word, and the vote would overrule both, the clerk is asked. It can
+still be lost without a question if no two readers have it word for word as a whole line, or if a
+whole line that all agree on stands between the two copies.

@@ -1,6 +1,7 @@
 // Cuts aligned readings into stretches, each of which can be voted on by itself.
 import ./align { Cell, Column }
 import ./letters
+import ./lines
 import ./readings { Reading, Word, agree }
 import ./vote
 
@@ -26,7 +27,24 @@ pub fn cuts(all: [Reading]) -> List<Cut> {
     kept.push(cut)
   }
 
-  join_misplaced_words(all, kept)
+  join_agreed(all, lines.join_overruled(all, join_misplaced_words(all, kept)))
+}
+
+// Makes one stretch of each run that all the readers agree on.
+fn join_agreed(all: [Reading], found: [Cut]) -> List<Cut> {
+  var kept: List<Cut> = [found[0]], follows_agreed = false
+  for at in 1..found.size {
+    agreed = is_agreed(versions(all, found[at - 1], found[at]))
+    if agreed and follows_agreed { kept.truncate(kept.size - 1) }
+    kept.push(found[at])
+    follows_agreed = agreed
+  }
+
+  kept
+}
+
+pub fn is_agreed(stretch: [List<Word>]) -> Bool {
+  stretch.all(version => agree(version, stretch[0]))
 }
 
 // Two readers' copies of a word can land in different stretches, and be outvoted one at a time.
@@ -36,7 +54,7 @@ fn join_misplaced_words(all: [Reading], found: [Cut]) -> List<Cut> {
   var last_outvoted = Map<Text, (Size, Int)>()  // Each word's reader and stretch.
   for at in 0..found.size - 1 {
     stretch = versions(all, found[at], found[at + 1])
-    if stretch.all(version => agree(version, stretch[0])) { last_outvoted = Map() }
+    if is_agreed(stretch) { last_outvoted = Map() }
     for (reader, key) in outvoted_words(stretch) {
       if last_outvoted.get(key) is some((other, start)) and other != reader {
         while kept[kept.size - 1] > start { kept.truncate(kept.size - 1) }
@@ -151,8 +169,9 @@ fn continues(before: [List<Word>], after: [List<Word>]) -> Bool {
   })
 
   // If one reader missed half of the page, a number there puts only its own line in doubt.
-  is_same_line = before[first][0].line == after[first][0].line
-  is_shared and (is_same_line or readers.size == before.size)
+  // Lines that they all have are kept apart for now, so that a passage can end where one does.
+  breaking = if readers.size == before.size { readers[..] } else { readers[..1] }
+  is_shared and breaking.all(reader => before[reader][0].line == after[reader][0].line)
 }
 
 fn readers_with_words(stretch: [List<Word>]) -> List<Size> {

@@ -52,6 +52,13 @@ pub fn best(versions: [List<Word>]) -> Size {
     else panic("a stretch with no majority has words")
 }
 
+// The reader whose version the other two overrule without the clerk being asked.
+pub fn outvoted(versions: [List<Word>]) -> Size? {
+  if doubt(versions) is not none { return none }
+  used = versions[best(versions)]
+  versions.find_where(version => not agree(version, used))
+}
+
 fn majority(versions: [List<Word>]) -> Size? {
   for reader, version in versions {
     if versions.count(other => agree(other, version)) * 2 > versions.size { return reader }
