@@ -125,6 +125,37 @@ test "a name that two readers found doesn't vanish from a list unasked" {
   })
 }
 
+test "a vowel sign is written with its letter, even if two readers part them" {
+  with_tool(() => {
+    set_readers([prints("यो सूचन ा वडा ५\n"), prints("यो सूचना वडा ६\n"), prints("यो सूचन ा वडा ५\n")])
+    expect run_command(read_page).stdout == "scans/p.png: 1 doubtful passage, read by a, b, c\n"
+    expect text() == "यो सूचना वडा ५\n"
+    expect run_command("review out", input: "A\n") == CommandResult {
+      stdout: """
+
+        p.png
+        Line 1: the readers disagree about a number
+          यो सूचना वडा [?]
+          *A) a: ५
+           B) b: ६
+           C) c: ५
+        Which is on the page? (A, B, C; Enter to skip; Q to quit) Saved.
+
+        0 doubtful passages left
+
+        """,
+    }
+  })
+}
+
+test "two readers that part a word in different places agree, and need no third" {
+  with_tool(() => {
+    set_readers([prints("यो सूचन\nा हो\n"), prints("यो स \u{0942}चना हो\n"), prints("यो सुचना हो\n")])
+    expect run_command(read_page).stdout == "scans/p.png: 0 doubtful passages, read by a, b\n"
+    expect text() == "यो सूचना\nहो\n"
+  })
+}
+
 test "a page that fails doesn't stop the others" {
   with_tool(() => {
     write_file("p.png", "a third scan")
