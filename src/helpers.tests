@@ -45,6 +45,8 @@ pub table Gap    | text: Str {
   line_separator | "\u{2028}"
   joiner         | " \u{200d}"
   invisible      | "\n\u{200b}\u{200c}"
+  joiner_first   | "\u{200d} "
+  joiner_alone   | " \u{200d} \u{200b}\n"
 }
 
 // Leaves out those that are blank, and any after the third.

@@ -54,11 +54,43 @@ test "every Devanagari mark stays with its letter, across any gap" {
       mark = Char.of(u32(code)) else panic("it's a character")
       for gap in Gap.all {
         words = words_of("क ख{gap.text}{mark} ग")
-        expect words.size == 3 and words[1].text.starts_with("ख")
-        expect words[1].text.ends_with("{mark}")
+        invisible = unicode.words(gap.text).join("")
+        expect words.map(word => word.text) == ["क", "ख{invisible}{mark}", "ग"]
       }
     }
   }
+}
+
+table Printed | text: Str {
+  letter      | "क"
+  latin       | "e"
+  mark        | "\u{93e}"
+  accent      | "\u{301}"
+  digit       | "५"
+  danda       | "।"
+  joiner      | "\u{200d}"
+  space       | " "
+  line_break  | "\n"
+}
+
+fn Printed.shows(self) -> Bool { self is not :joiner | :space | :line_break }
+
+test "a gap is closed just when a mark follows a letter or a mark, and nothing else changes" (
+  rest: List<Printed>,
+) {
+  output = rest + [Printed.letter]
+  var expected = ""
+  for at, part in output {
+    before = output[..at].last_where(other => other.shows())
+    after = output[at..].first_where(other => other.shows())
+    is_closed = part is :space | :line_break
+      and before is some(:letter | :latin | :mark | :accent)
+      and after is some(:mark | :accent)
+    if not is_closed { expected.add(part.text) }
+  }
+
+  words = words_of(output.map(part => part.text).join(""))
+  expect joined(words) == expected.words().list().join(" ")
 }
 
 test "two encodings of a letter agree, and each keeps its own" {

@@ -181,6 +181,6 @@ test "wherever the marks stray and whatever the clerk answers, each letter keeps
     page.answer(stretch, Int(answers[at]) % 3)
   }
 
-  expect Transcript.of(page).text().chars.filter(c => c is '\u{900}'..='\u{97f}')
-    == "योसूचनाजारी".char_list()
+  shown = text_of(page).words().map(word => word.chars.filter(c => c is '\u{900}'..='\u{97f}'))
+  expect shown == ["यो", "सूचना", "जारी"].map(word => word.char_list())
 }
