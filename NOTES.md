@@ -8,9 +8,6 @@
   includes छ, which means both "six" and "is", since a needless question costs less than a wrong sum.
   So is a word that has a number in it, such as तीनमहिने, unless it's a listed lookalike such as
   छलफल. A Nepali speaker should check both lists in src/numbers.stet.
-- **May a gap between a letter and its mark be closed up?** Perhaps no reader wrote the result, so
-  for now `सूचन ा` is one word that keeps its space, and differs from `सूचना` in a vote. So two readers
-  with the gap outvote one without. The closed word could be used there, or the clerk asked.
 - **May the clerk keep more than one reading of a passage?** For now it's just one. If a page has
   only two readings, and each lacks a line that's next to the one the other lacks, the two lines are
   offered as rivals, and the rest has to be typed into the text by hand.
@@ -18,13 +15,14 @@
   two differ, so for now a number that they both misread in the same way isn't noticed.
 
 ## Rules that must always hold
-1. Every word in a transcription was read on that page by at least one reader.
+1. Every word in a transcription was read on that page by at least one reader. Closing a gap before
+   a mark is the only change ever made to a reader's word.
 2. If the readers disagree about a number, the clerk is asked, even when it's two against one.
 3. A reader that crashes or returns nothing has no vote. A page that nobody could read is reported,
    and is never written out as a blank page.
 4. The clerk isn't asked about what two or more readers all agree on, and sees every reading of what
    is asked.
-5. A letter is never parted from its marks.
+5. A letter is never parted from its marks by a vote, or written apart from them on a newly read page.
 6. Once the clerk has been told that an answer is saved, it isn't lost to a crash, to another run,
    to another clerk or to a later release.
 7. On a newly read page, a line that two readers have word for word is never overruled in both without
@@ -44,12 +42,16 @@
 - Output with no letter or digit counts as nothing, so a page that really is blank is reported as
   unread. Those in a terminal's escape sequences don't count. Output that isn't UTF-8 is a failure,
   and so is leaving a process running.
-- Words are compared in Unicode's NFC form, and written as the reader wrote them. ५ and 5 differ.
+- Words are compared in Unicode's NFC form, and written as the reader encoded them. ५ and 5 differ.
 - A run of punctuation that stands beside digits, on their line, is part of the number. Names of
   months, and Roman numerals in ordinary letters, aren't numbers.
 - छ and the English numbers only count at the start of a word, or after punctuation in it. A number
   word doesn't count if a mark changes its last letter (छोरा), except as in सातौँ and सातै.
-- A mark that follows a space or a line break joins the word before it, on that word's line.
+- A mark that follows a space or a line break joins the word before it, on that word's line. After a
+  letter or a mark, the gap is closed, and the closed word is what's compared, written and shown.
+  Invisible characters in the gap stay, and don't keep it open. After anything else, one space stays.
+- Number words are looked for in the closed word. But one that a strayed ि follows still counts, as in
+  `पाँच िदन`, since that sign may belong to the next letter.
 - Line breaks aren't voted on or asked about. They follow the first listed reader that has the words
   on both sides. Runs of spaces, and of blank lines, become one.
 - Two readers may be listed alone, and then every difference goes to the clerk. The same command
@@ -60,7 +62,8 @@
 - When a page is read again, a reader's new reading replaces its old one. Other readers' old readings
   still vote, if they differ from the new ones and that makes at most three. If a number would be
   dropped for lack of room, the saved page stays, and the run says so.
-- A saved page keeps the words and stretches that it was read with. Its doubts follow today's rules,
-  and a `read` that skips it brings its list up to date.
+- A saved page keeps the words, gaps and stretches that it was read with. Its doubts follow today's
+  rules, and a `read` that skips it brings its list up to date. If it's read again, the old readings
+  that still vote have their gaps closed.
 - If two clerks answer the same passage at once, the first answer stands and the second is told.
 - If a text was edited by hand, it's copied to edited/ before an answer or a new reading replaces it.

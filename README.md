@@ -48,8 +48,9 @@ damaged record. It's 2 for a mistake in the command line or a folder that can't 
 ## How sure it is
 **Proved:**
 - *Words.* Each text that's written to text/ has the chosen version of every stretch, in order, and
-  all that stands between its spaces was printed by one of that page's readers. Finding the spaces
-  in a reader's output, and where the text's lines break, are only tested.
+  all that stands between its spaces was printed by one of that page's readers, or is such a word with
+  its gaps closed (`सूचन ा` becomes `सूचना`). Closing changes nothing but spaces. Which gaps close,
+  finding the spaces in a reader's output, and where the text's lines break, are only tested.
 - *Numbers.* If a reader has a number in a stretch, then either the version that's used has the same
   words as that reader's, or the stretch is an open doubt until the clerk answers. Any word with a
   digit, 0 to 9 or ० to ९, is a number. So is any that's found to have another digit or a number
@@ -59,7 +60,7 @@ damaged record. It's 2 for a mistake in the command line or a folder that can't 
   stretch is only settled without the clerk if two readers agree on the version that's used, and one
   that two or more readers all agree on is never a doubt.
 - *Marks.* When a page is read, no word but a reading's first begins with a mark, and votes are on
-  whole words. Which characters are marks is only tested.
+  whole words. Which characters are marks, and that no gap is left after a letter, are only tested.
 - *Failed readers.* Every reading that votes has words in it, and output is only made into a reading
   if its command exited with 0 and all of it arrived.
 - *Reading again.* A saved page is only replaced if each of its readers has a reading in the new one,

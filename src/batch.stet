@@ -76,7 +76,7 @@ const unused_readings: Text = "this try found other numbers, but the saved readi
 // A reader that only succeeded on an earlier try keeps its vote, if there's room for all such. One
 // that agrees with a new reading is left out, since it may be the same command by another name.
 fn Batch.with_earlier(self, fresh: [Reading], earlier: [Reading]) -> List<Reading> {
-  missing = earlier.filter(reading => {
+  missing = earlier.map(reading => reading.renewed()).filter(reading => {
     not fresh.any(other => other.reader == reading.reader or agree(other.words, reading.words))
   })
 

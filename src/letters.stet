@@ -8,7 +8,7 @@ pub data Letter { base: Char, hash: u64 }
 pub fn split(word: Str) -> List<Letter> {
   var visible = ""
   for c in word.chars {
-    if c != ' ' and not is_invisible(c) { visible.push_char(c) }
+    if shows(c) { visible.push_char(c) }
   }
 
   unicode.graphemes(visible).map(cluster => {
@@ -24,6 +24,60 @@ pub fn is_mark(c: Char) -> Bool {
 
 // Such as the joiners that choose a conjunct's shape.
 pub fn is_invisible(c: Char) -> Bool { unicode.category(c) is :format }
+
+fn shows(c: Char) -> Bool { c != ' ' and not is_invisible(c) }
+
+pub fn last_shown(word: Str) -> Char? {
+  var rest = unicode.split_suffix_where(word, c => not shows(c)).0
+  rest.next_back()
+}
+
+pub fn takes_marks(c: Char) -> Bool { unicode.is_letter(c) or is_mark(c) }
+
+// Removes the spaces between each mark and a letter or mark before it.
+pub fn close_gaps(word: Str) -> Text {
+  claim without_spaces(result) == without_spaces(word)
+  claim if is_led_by_mark(result) { is_led_by_mark(word) }
+
+  // Nothing changes up to the first character that shows. This counts those, once it has come.
+  spec var head = 0
+  spec chars = utf8_chars(word)
+  var closed = "", gap = "", follows_letter = false
+  for c in word.chars {
+    invariant without_spaces(closed) + without_spaces(gap) + without_spaces(_rest)
+      == without_spaces(word)
+    invariant if head == 0 {
+      closed.is_empty() and not follows_letter and utf8_chars(gap) + utf8_chars(_rest) == chars
+    } else {
+      0 < head <= min(chars.size, utf8_chars(closed).size)
+        and utf8_chars(closed)[..head] == chars[..head]
+        and not is_invisible_code(chars[head - 1])
+    }
+
+    if shows(c) {
+      if follows_letter and is_mark(c) {
+        proof utf8_chars_replaced(gap, " ", "", code => code != 32)
+        gap = gap.replace(" ", "")
+      }
+
+      proof utf8_chars_join(closed, gap)
+      closed.add(gap)
+      proof utf8_push(closed, Int(c))
+      closed.push_char(c)
+      spec head = if head == 0 { utf8_chars(closed).size } else { head }
+      gap.clear()
+      follows_letter = takes_marks(c)
+    } else {
+      proof utf8_push(gap, Int(c))
+      gap.push_char(c)
+    }
+  }
+
+  proof utf8_chars_join(closed, gap)
+  closed + gap
+}
+
+spec fn without_spaces(text: [u8]) -> [Int] { utf8_chars(text).filter(code => code != 32) }
 
 // Whether the first character that shows is a mark.
 pub spec fn is_led_by_mark(word: [u8]) -> Bool {

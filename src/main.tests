@@ -1,8 +1,10 @@
 // These tests run the real main on a simulated machine, with scripted readers.
+import codec
 import exec { Script }
 import server/scenarios {
   CommandResult, check_concurrent, read_file, run_command, start_command, write_file,
 }
+import sha256
 
 with scenarios
 
@@ -153,6 +155,54 @@ test "two readers that part a word in different places agree, and need no third"
     set_readers([prints("यो सूचन\nा हो\n"), prints("यो स \u{0942}चना हो\n"), prints("यो सुचना हो\n")])
     expect run_command(read_page).stdout == "scans/p.png: 0 doubtful passages, read by a, b\n"
     expect text() == "यो सूचना\nहो\n"
+  })
+}
+
+test "a number that a closed gap would hide is still in doubt when its page is opened again" {
+  with_tool(() => {
+    set_readers([prints("पाँच \u{93f}दन"), prints("आँच \u{93f}दन"), prints("आँच \u{93f}दन")])
+    _ = run_command(read_page)
+    expect run_command("review out").stdout.contains("disagree about a number")
+  })
+}
+
+// Saves a page as the last release did, which left gaps open. Each reader has one line of `words`.
+fn save_with_gaps(readers: [(Str, List<Str>)], cuts: Str, answers: Str, text_file: Str) {
+  saved = readers.map(((name, words)) => {
+    written = words.map(word => `{"text":"` + word + `","line":0}`).join(",")
+    `{"reader":"` + name + `","text":"` + words.join(" ") + `","words":[` + written + "]}"
+  })
+
+  scan = codec.hex(sha256.sha256("one scan"))
+  fields = "\"readings\":[{saved.join(",")}],\"cuts\":{cuts},\"answers\":{answers}"
+  write_file("out/records/p.png.json", "\{\"scan_sha256\":\"{scan}\",{fields}}")
+  write_file("out/text/p.png.txt", text_file)
+}
+
+test "a page that was saved with gaps keeps them and its answers, and isn't taken as hand edited" {
+  with_tool(() => {
+    save_with_gaps(
+      [("a", ["सूचन ा", "३", "१५"]), ("b", ["सूचन ा", "८", "१६"])],
+      cuts: "[[0,0],[1,1],[2,2],[3,3]]",
+      answers: "[null,1,null]",
+      text_file: "सूचन ा ८ १५\n",
+    )
+
+    expect run_command(read_page).stdout == "scans/p.png: 1 doubtful passage, read by a, b\n"
+    expect run_command("review out", input: "b\n").stderr == "" and text() == "सूचन ा ८ १६\n"
+  })
+}
+
+test "a saved reading has its gaps closed when it votes on a page that's read again" {
+  with_tool(() => {
+    save_with_gaps([("a", ["च ार", "दिन"])], "[[0],[2]]", "[null]", "च ार दिन\n")
+    (second, third, summary) = each(
+      ("बार दिन", "हार दिन", "1 doubtful passage, read by a, b, c"),
+      ("चार दिन", "चार दिन", "0 doubtful passages, read by b, c"),
+    )
+
+    set_readers([crashes(), prints(second), prints(third)])
+    expect run_command(read_page).stdout == "scans/p.png: {summary}\n" and text() == "चार दिन\n"
   })
 }
 

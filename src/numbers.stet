@@ -65,6 +65,15 @@ pub fn is_spelled_out(word: Str) -> Bool {
   has_number_word(word) or (word.has(' ') and has_number_word(word.replace(" ", "")))
 }
 
+// ि is drawn before its letter, and a reader may print it there. Closing the gap in "पाँच िदन" then
+// puts it on the number, which has to count all the same. Takes the word with its gaps.
+pub fn precedes_strayed_sign(printed: Str) -> Bool {
+  if not printed.has(' ') { return false }
+  visible = unicode.split_where(printed, c => letters.is_invisible(c)).join("")
+  parts = visible.split_text(" \u{93f}")
+  parts[..parts.size - 1].any(part => has_number_word(part.replace(" ", "")))
+}
+
 fn has_number_word(word: Str) -> Bool {
   for part in folded_words(word) {
     if ordinary_words.has(part) { continue }

@@ -58,6 +58,12 @@ test "a number is still one when its mark has strayed" {
   expect is_asked("पाँच {gap}\u{93f}दन", "आँच {gap}\u{93f}दन")
 }
 
+test "a word isn't a number because a gap before its mark made it look like one" {
+  gap = each(Gap.all).text
+  expect not is_asked("छ{gap}\u{94b}रा", "छोरी")
+  expect not is_asked("सात{gap}\u{93e}", "खाता")
+}
+
 test "every number word counts, whichever letter follows it" {
   for word in listed_words() {
     expect is_spelled_out(word)

@@ -11,9 +11,10 @@ pub data Written { text: Text, line: Size }
 pub Written is Json
 
 pub type Word {
-  pub readonly text: Text,  // As the reader wrote it, with one space before a strayed mark.
-  pub readonly key: Text,   // The same for all the ways of encoding one spelling.
-  pub readonly line: Size,  // Its line in the reader's output, counting blank ones.
+  pub readonly printed: Text,  // As the reader wrote it, with one space before a strayed mark.
+  pub readonly text: Text,     // What's compared, written and shown.
+  pub readonly key: Text,      // The same for all the ways of encoding one spelling.
+  pub readonly line: Size,     // Its line in the reader's output, counting blank ones.
   pub readonly is_number: Bool,
 }
   claim @key == unicode.nfc_spec(@text)
@@ -23,11 +24,16 @@ pub type Reading {
   pub readonly reader: Text,
   pub readonly text: Text,
   pub readonly words: List<Word>,
+  pub readonly closes_gaps: Bool,  // It's false if an earlier release saved the reading.
 }
   // Only a Reading can vote, so nobody votes for a blank page.
   claim @words.size > 0
   // Its words are all that the reader printed, in order.
-  claim @words.flat_map(word => word.text.word_list()) == printed_words(@text)
+  claim @words.flat_map(word => word.printed.word_list()) == printed_words(@text)
+  // Closing the gaps is the only change that's made to them.
+  claim every word in @words {
+    word.text == if @closes_gaps { letters.close_gaps(word.printed) } else { word.printed }
+  }
 
 // Returns none if no letter or digit shows in the text. For a page that they can't read, readers
 // print such things as a form feed, a few specks or a change of color.
@@ -39,8 +45,11 @@ pub fn Reading.of(reader: Str, text: Str) -> Reading? {
     every at in 1..reading.words.size { not letters.is_led_by_mark(reading.words[at].text) }
   }
 
+  claim if result is some(reading) { reading.closes_gaps }
+
   if not has_letter_or_digit(what_shows(text)) { return none }
-  Reading.with_words(reader, text, split(text)) else panic("splitting keeps every word")
+  Reading.with_words(reader, text, split(text), closes_gaps: true)
+    else panic("splitting keeps every word")
 }
 
 // Leaves out a terminal's escape sequences, and characters that have no shape.
@@ -69,47 +78,76 @@ fn after_sequence(part: Str) -> Str {
 }
 
 // Takes a text that has been split already. Returns none if these aren't its words.
-pub fn Reading.with_words(reader: Str, text: Str, written: [Written]) -> Reading? {
+pub fn Reading.with_words(
+  reader: Str,
+  text: Str,
+  written: [Written],
+  closes_gaps: Bool,
+) -> Reading? {
   claim if result is some(reading) { reading.reader == reader and reading.text == text }
   claim if result is some(reading) {
     reading.words.size == written.size and every at, word in reading.words {
-      word.text == written[at].text and word.line == written[at].line
+      word.printed == written[at].text and word.line == written[at].line
     }
   }
 
-  is_beside_digits = beside_digits(written)
-  words = List.filled_by(written.size, at => Word {
-    text: written[at].text,
-    key: unicode.nfc(written[at].text),
-    line: written[at].line,
-    is_number: is_beside_digits[at] or numbers.is_spelled_out(written[at].text),
-  })
+  claim if result is some(reading) { reading.closes_gaps == closes_gaps }
 
+  words = words_from(written, closes_gaps)
   if not is_split_of(text, words) or not words.any(word => has_letter_or_digit(word.text)) {
     return none
   }
 
-  Reading { reader, text, words }
+  Reading { reader, text, words, closes_gaps }
+}
+
+// The same output, with the words that it has today. An earlier release may have left gaps in them.
+pub fn Reading.renewed(self) -> Reading {
+  claim result.reader == @reader and result.text == @text and result.closes_gaps
+
+  words = words_from(split(@text), closes_gaps: true)
+  if words.is_empty() or not is_split_of(@text, words) { panic("splitting keeps every word") }
+  Reading { ..self, words, closes_gaps: true }
+}
+
+fn words_from(written: [Written], closes_gaps: Bool) -> List<Word> {
+  used = written.map(word => {
+    Written {
+      text: if closes_gaps { letters.close_gaps(word.text) } else { word.text },
+      line: word.line,
+    }
+  })
+
+  is_beside_digits = beside_digits(used)
+  List.filled_by(written.size, at => Word {
+    printed: written[at].text,
+    text: used[at].text,
+    key: unicode.nfc(used[at].text),
+    line: used[at].line,
+    is_number: is_beside_digits[at]
+      or numbers.is_spelled_out(used[at].text)
+      or numbers.precedes_strayed_sign(written[at].text),
+  })
 }
 
 pub fn Reading.written(self) -> List<Written> {
-  @words.map(word => Written { text: word.text, line: word.line })
+  @words.map(word => Written { text: word.printed, line: word.line })
 }
 
 fn is_split_of(text: Str, words: [Word]) -> Bool {
   claim if result {
-    words.flat_map(word => word.text.word_list()) == printed_words(text)
+    words.flat_map(word => word.printed.word_list()) == printed_words(text)
   }
 
   var pieces = List<Text>()
   for at, word in words {
-    invariant pieces == words[..at].flat_map(each => each.text.word_list())
+    invariant pieces == words[..at].flat_map(each => each.printed.word_list())
 
-    pieces.append(word.text.words().map(piece => copy piece))
+    pieces.append(word.printed.words().map(piece => copy piece))
   }
 
   pieces == printed_words(text)
-    and words.all(word => not word.text.trim().is_empty())
+    and words.all(word => not word.printed.trim().is_empty())
     and every at in 1..words.size { words[at - 1].line <= words[at].line }
 }
 
@@ -130,8 +168,10 @@ fn split(text: Str) -> List<Written> {
     pieces = unicode.words(content)
     for piece in pieces {
       if letters.starts_with_mark(piece) and not words.is_empty() {
-        proof letters.only_the_first_piece_leads(words[words.size - 1].text, piece)
-        words[words.size - 1].text.add(" {piece}")
+        at = word_for_mark(words)
+        rest = (words.split_off(at + 1).map(word => word.text) + [piece]).join(" ")
+        proof letters.only_the_first_piece_leads(words[at].text, rest)
+        words[at].text.add(" {rest}")
       } else {
         words.push(Written { text: piece, line })
       }
@@ -142,6 +182,21 @@ fn split(text: Str) -> List<Written> {
   }
 
   words
+}
+
+// The word that a strayed mark joins. It's the last, but invisible ones don't keep it from a
+// letter.
+fn word_for_mark(words: [Written]) -> Size {
+  require not words.is_empty()
+  claim result < words.size
+
+  for at, word in reverse words {
+    last = letters.last_shown(word.text) else continue
+    if letters.takes_marks(last) { return at }
+    break
+  }
+
+  words.size - 1
 }
 
 // For each word, whether it has digits, or only punctuation leads from it to some on its line.
@@ -211,9 +266,10 @@ pub fn agree(a: [Word], b: [Word]) -> Bool {
 // Whether a page with `others` can do without this reading, and hide no dispute about a number.
 // A reader's later reading takes the place of its earlier one.
 pub fn Reading.is_covered_by(self, others: [Reading]) -> Bool {
-  others.any(other => other.reader == @reader or agree(other.numbers(), @numbers()))
+  others.any(other => other.reader == @reader)
+    or others.any(other => agree(other.numbers(), @numbers()))
 }
 
-fn Reading.numbers(self) -> List<Word> { @words.filter(word => word.is_number) }
+fn Reading.numbers(self) -> List<Word> { @renewed().words.filter(word => word.is_number) }
 
 pub fn joined(words: [Word]) -> Text { words.map(word => word.text).join(" ") }

@@ -33,13 +33,17 @@ test "output is a reading just when some text shows" (before: List<Unseen>, afte
 }
 
 test "a mark that strayed stays with its letter" {
-  expect words_of("सूचन ा जार ी \u{0902}").map(word => word.text) == ["सूचन ा", "जार ी \u{0902}"]
+  expect words_of("सूचन ा जार ी \u{0902}").map(word => word.text) == ["सूचना", "जारी\u{0902}"]
 }
 
 test "a mark on the next line joins its letter, and leaves no blank line" {
   words = words_of("यो सूचन\nा हो\nजार\n\nी\nभयो")
-  expect words.map(word => word.text) == ["यो", "सूचन ा", "हो", "जार ी", "भयो"]
+  expect words.map(word => word.text) == ["यो", "सूचना", "हो", "जारी", "भयो"]
   expect words_of("यो सूचन\nा\nहो\n\nजारी").map(word => word.line) == [0, 0, 1, 3]
+}
+
+test "a mark after a digit or a danda joins that word, and keeps one space" {
+  expect words_of("वडा ५  ा हो ।\nी").map(word => word.text) == ["वडा", "५ ा", "हो", "। ी"]
 }
 
 test "every Devanagari mark stays with its letter, across any gap" {
@@ -106,7 +110,9 @@ test "line breaks don't matter to agreement, but marks do" {
 
 test "a reading has all of its text's words, and no others" (text: Text) {
   reading = Reading.of("a", "क {text}") else panic("it has a letter")
-  expect unicode.words(joined(reading.words)) == unicode.words("क {text}")
+  printed = reading.words.map(word => word.printed).join(" ")
+  expect unicode.words(printed) == unicode.words("क {text}")
+  expect joined(reading.words).replace(" ", "") == printed.replace(" ", "")
 }
 
 test "numbers are digits, number words and the punctuation beside digits" {

@@ -8,7 +8,12 @@ pub data Record { scan_sha256: Text, page: Page }
 
 // The cuts count words, so the words are saved too. Otherwise a later version's splitting could
 // move an answer. Only the first release left them out.
-data SavedReading is Json { reader: Text, text: Text, words: List<Written>? }
+data SavedReading is Json {
+  reader: Text,
+  text: Text,
+  words: List<Written>?,
+  closes_gaps: Bool = false,  // An earlier release's page keeps its gaps, to match its text file.
+}
 
 // The cuts are saved, so that a later version's alignment can't move an answer to another passage.
 data Saved {
@@ -27,6 +32,7 @@ pub fn Record.encode(self) -> Text {
       reader: each.reader,
       text: each.text,
       words: each.written(),
+      closes_gaps: each.closes_gaps,
     }),
     cuts: @page.cuts,
     answers: @page.answers,
@@ -55,7 +61,7 @@ pub proof fn answers_stay_in_place(record: Record) {
 }
 
 fn SavedReading.restored(self) -> Reading? {
-  Reading.with_words(@reader, @text, @words else split_as_first_release(@text))
+  Reading.with_words(@reader, @text, @words else split_as_first_release(@text), @closes_gaps)
 }
 
 // That release's cuts count these words. So this must never change, or share code that might.

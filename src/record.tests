@@ -65,7 +65,7 @@ test "a record's answers don't depend on how a text is split today" {
   record = opened(split_differently)
   expect record.page.versions(1).map(words => joined(words)) == ["३", "८"]
   expect transcript.text_of(record.page) == "वडा नं ८\n"
-  expect record.encode() == split_differently
+  expect record.encode().replace(`,"closes_gaps":false`, "") == split_differently
 }
 
 test "a record is damaged if its words aren't the ones in its text" {

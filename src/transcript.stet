@@ -1,4 +1,5 @@
 // The combined transcription of a page.
+import ./letters
 import ./page { Page }
 import ./readings { printed_words }
 
@@ -73,10 +74,14 @@ fn breaks_between(page: Page, earlier: Size, later: Size) -> Int {
   breaks(words[cuts[earlier + 1][reader] - 1].line, words[cuts[later][reader]].line)
 }
 
-// Whether all that stands between the spaces of `text` was printed by one of the page's readers.
+// Whether all that stands between the spaces of `text` was printed by one of the page's readers,
+// either as it is or with gaps before its marks.
 pub spec fn has_only_printed_words(page: Page, text: [u8]) -> Bool {
   every word in text.word_list() {
-    any reading in page.readings { printed_words(reading.text).has(word) }
+    any reading in page.readings {
+      printed_words(reading.text).has(word)
+        or any own in reading.words { letters.close_gaps(own.printed).word_list().has(word) }
+    }
   }
 }
 

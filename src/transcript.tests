@@ -33,6 +33,21 @@ test "text that each reader puts in a different place goes to the clerk" {
   expect page.open_doubts().any(at => page.versions(at).any(words => words.size == 3))
 }
 
+// A generated reading's words, with each stray mark on the one before, unless that has no letters.
+fn own_words(text: Str) -> List<Text> {
+  var words = List<Text>()
+  for piece in text.words() {
+    follows_letter = words.last() is some(last) and last is not "१५" | "१६" | "।"
+    if piece == Token.stray_mark.text and follows_letter {
+      words[words.size - 1].add(piece)
+    } else {
+      words.push(piece)
+    }
+  }
+
+  words
+}
+
 test "every word comes from a reader, whatever the clerk answers" (
   outputs: List<List<Token>>,
   answers: List<u8>,
@@ -43,7 +58,7 @@ test "every word comes from a reader, whatever the clerk answers" (
   }
 
   for word in Transcript.of(page).text().words() {
-    expect page.readings.any(reading => reading.text.words().has(word))
+    expect page.readings.any(reading => own_words(reading.text).has(word))
   }
 }
 
@@ -54,7 +69,7 @@ test "if two readers agree on the whole page, that's the result" (
   all = generated_readings(each([wrong, right, right], [right, wrong, right]))
   if all.size < 3 { return }
   page = Page.combine(all) else panic("it has readings")
-  expect Transcript.of(page).text().words().list() == all[2].text.words().list()
+  expect Transcript.of(page).text().words().map(word => copy word) == own_words(all[2].text)
 }
 
 test "a poor first reading doesn't pull apart two that agree" {
@@ -159,9 +174,9 @@ test "if each name in a list is missed by one reader, the text has them all or t
 
 test "a vowel sign that two readers saw isn't dropped because a line broke before it" {
   page = page_of(["यो सूचन\nा हो", "यो सूचन हो", "यो सूचना हो"])
-  expect page.open_doubts() == [1]
-  expect page.versions(1).map(words => joined(words)) == ["सूचन ा", "सूचन", "सूचना"]
-  expect Transcript.of(page).text() == "यो सूचन ा\nहो\n"
+  expect page.open_doubts() == []
+  expect page.versions(1).map(words => joined(words)) == ["सूचना", "सूचन", "सूचना"]
+  expect Transcript.of(page).text() == "यो सूचना\nहो\n"
 }
 
 test "invisible characters before the marks don't keep a reading from lining up" {

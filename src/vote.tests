@@ -1,9 +1,10 @@
 import ./readings { Reading }
 
-// Each is read after a word on another line, so that it can be empty or a speck.
+// Each is read after a word on another line, so that it can be empty or a speck. The danda keeps
+// a mark from joining that word's letter.
 fn versions_of(texts: [Str]) -> List<List<Word>> {
   texts.map(text => {
-    reading = Reading.of("", "क\n{text}") else panic("it has a letter")
+    reading = Reading.of("", "क।\n{text}") else panic("it has a letter")
     copy reading.words[1..]
   })
 }
