@@ -206,6 +206,36 @@ test "a saved reading has its gaps closed when it votes on a page that's read ag
   })
 }
 
+test "a sign that a line break parts from its digits is asked about, and a speck isn't" {
+  with_tool(() => {
+    with_signs = prints("ब्याज १०\n% लाग्ने बाँकी रकम -\n५०० हो वडा ७\n| कार्यालय\n")
+    without = prints("ब्याज १०\nलाग्ने बाँकी रकम\n५०० हो वडा ७\nकार्यालय\n")
+    set_readers([with_signs, without, without])
+    expect run_command(read_page).stdout == "scans/p.png: 2 doubtful passages, read by a, b, c\n"
+    expect run_command("review out", input: "\n\n") == CommandResult {
+      stdout: """
+
+        p.png
+        Line 1: the readers disagree about a number
+          ब्याज १० [?] लाग्ने बाँकी रकम ५००
+           A) a: %
+          *B) b: (nothing)
+           C) c: (nothing)
+        Which is on the page? (A, B, C; Enter to skip; Q to quit)\u{20}
+        p.png
+        Line 2: the readers disagree about a number
+          १० लाग्ने बाँकी रकम [?] ५०० हो वडा ७
+           A) a: -
+          *B) b: (nothing)
+           C) c: (nothing)
+        Which is on the page? (A, B, C; Enter to skip; Q to quit)\u{20}
+        2 doubtful passages left
+
+        """,
+    }
+  })
+}
+
 test "a page that fails doesn't stop the others" {
   with_tool(() => {
     write_file("p.png", "a third scan")
