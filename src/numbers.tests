@@ -52,6 +52,38 @@ test "any sign that a reader misses around digits is asked about, with or withou
   expect is_asked(whole.join(space), short.join(space))
 }
 
+const sign_words: List<Text> = "% + - − ₹ ₨ $ € %, (-) /- ।%".words().map(word => copy word)
+
+test "a sign is part of the digits next to it across any gap, on either side" {
+  gap = each(" ", "\n", " \r\n", "\n\n", "\n\u{c}")
+  digits = each("१५", "15", "रु.५००")
+  for sign in sign_words {
+    for other in ["", "|", "~"] {
+      for (a, b) in [
+        ("{digits}{gap}{sign}", "{digits}{gap}{other}"),
+        ("{sign}{gap}{digits}", "{other}{gap}{digits}"),
+      ] {
+        expect is_asked(a, b) and is_asked(b, a)
+      }
+    }
+  }
+}
+
+test "nothing else on another line is part of a number" {
+  (odd, usual) = each(
+    ("१५\n|", "१५\n"),
+    ("।\n१५", "\n१५"),
+    ("१५\n.", "१५\n,"),
+    ("१५\n% ।", "१५\n%"),
+    ("१५ ।\n-", "१५ ।\n"),
+    ("१५\n| -", "१५\n|"),
+    ("१५\nउप-सचिव", "१५\nउपसचिव"),
+    ("पाँच\n-", "पाँच\n"),
+  )
+
+  expect not is_asked(odd, usual)
+}
+
 test "a number is still one when its mark has strayed" {
   gap = each(Gap.all).text
   expect is_asked("च{gap}\u{93e}र", "बार")
