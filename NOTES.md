@@ -45,6 +45,8 @@
 - Words are compared in Unicode's NFC form, and written as the reader encoded them. ५ and 5 differ.
 - A run of punctuation that stands beside digits, on their line, is part of the number. Names of
   months, and Roman numerals in ordinary letters, aren't numbers.
+- A word with no letters that holds %, +, -, − or a currency sign is part of a number when the word
+  just before or after it has digits, even on another line. Other punctuation on another line isn't.
 - छ and the English numbers only count at the start of a word, or after punctuation in it. A number
   word doesn't count if a mark changes its last letter (छोरा), except as in सातौँ and सातै.
 - A mark that follows a space or a line break joins the word before it, on that word's line. After a

@@ -53,8 +53,9 @@ damaged record. It's 2 for a mistake in the command line or a folder that can't 
   finding the spaces in a reader's output, and where the text's lines break, are only tested.
 - *Numbers.* If a reader has a number in a stretch, then either the version that's used has the same
   words as that reader's, or the stretch is an open doubt until the clerk answers. Any word with a
-  digit, 0 to 9 or ० to ९, is a number. So is any that's found to have another digit or a number
-  word in it, but finding those is only tested.
+  digit, 0 to 9 or ० to ९, is a number. So is a word next to it, even on another line, that has no
+  letters and holds %, +, -, − or a currency sign. So is any that's found to have another digit or a
+  number word in it. Finding those, and telling letters and currency signs, are only tested.
 - *Agreement.* Two words agree just when Unicode holds them to be the same spelling (canonically
   equivalent). That Unicode's tables never make two different digits equivalent is only tested. A
   stretch is only settled without the clerk if two readers agree on the version that's used, and one
@@ -76,8 +77,9 @@ output, and that the stretches cover every reading from end to end. A record tha
 counts as damaged, and a new page that did would stop the program.
 
 **Only tested,** besides what's named above:
-- That punctuation beside digits is part of the number, that a word or a mark which only one reader
-  found is asked about, and that the list and `review` show every open doubt with every reading.
+- That other punctuation beside digits, on their line, is part of the number, that a word or a mark
+  which only one reader found is asked about, and that the list and `review` show every open doubt
+  with every reading.
 - That a line which two readers have isn't overruled in both without a question (see below).
 - Which readers are called, which output counts as nothing, and stopping readers with all that they
   started.

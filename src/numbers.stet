@@ -17,6 +17,10 @@ fn is_digit(c: Char) -> Bool {
 const usual_digits: List<Char> = "0123456789०१२३४५६७८९".char_list()
 const knows_usual_digits: Bool = usual_digits.all(c => is_digit(c))
 
+pub fn has_sign(word: Str) -> Bool {
+  word.chars.any(c => c is '%' | '+' | '-' | '−' or unicode.category(c) is :currency_symbol)
+}
+
 const nepali = """
   शून्य एक दुई तीन चार पाँच छ सात आठ नौ
   दश एघार बाह्र तेह्र चौध पन्ध्र सोह्र सत्र अठार उन्नाइस

@@ -34,6 +34,16 @@ pub type Reading {
   claim every word in @words {
     word.text == if @closes_gaps { letters.close_gaps(word.printed) } else { word.printed }
   }
+  // A sign that's next to digits is part of their number, whichever lines they're on.
+  claim every at in 1..@words.size {
+    keeps_sign(@words[at - 1], @words[at]) and keeps_sign(@words[at], @words[at - 1])
+  }
+
+spec fn keeps_sign(digits: Word, sign: Word) -> Bool {
+  if numbers.has_digit(digits.text) and numbers.has_sign(sign.text) and not has_letter(sign.text) {
+    sign.is_number
+  }
+}
 
 // Returns none if no letter or digit shows in the text. For a page that they can't read, readers
 // print such things as a form feed, a few specks or a change of color.
@@ -125,6 +135,7 @@ fn words_from(written: [Written], closes_gaps: Bool) -> List<Word> {
     key: unicode.nfc(used[at].text),
     line: used[at].line,
     is_number: is_beside_digits[at]
+      or is_sign_of_digits(used, at)
       or numbers.is_spelled_out(used[at].text)
       or numbers.precedes_strayed_sign(written[at].text),
   })
@@ -217,6 +228,13 @@ fn beside_digits(words: [Written]) -> List<Bool> {
   }
 
   found
+}
+
+// Unlike other punctuation, a sign belongs to the digits next to it even across a line break.
+fn is_sign_of_digits(words: [Written], at: Size) -> Bool {
+  numbers.has_sign(words[at].text)
+    and not has_letter(words[at].text)
+    and [at - 1, at + 1].any(near => words.get(near) is some(word) and numbers.has_digit(word.text))
 }
 
 fn extends_number(word: Written, number: Written) -> Bool {
