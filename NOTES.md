@@ -1,22 +1,12 @@
 # Notes
 
 ## Open questions
-- **May the clerk type a word that no reader gave?** The spec says that every word comes from a
-  reader, so for now the clerk only chooses among the readings. If none is right, the passage stays
-  on the list.
-- **Is a number that's spelled out a number?** For now it is, in Nepali and in English. That
-  includes छ, which means both "six" and "is", since a needless question costs less than a wrong sum.
-  So is a word that has a number in it, such as तीनमहिने, unless it's a listed lookalike such as
-  छलफल. A Nepali speaker should check both lists in src/numbers.stet.
-- **May the clerk keep more than one reading of a passage?** For now it's just one. If a page has
-  only two readings, and each lacks a line that's next to the one the other lacks, the two lines are
-  offered as rivals, and the rest has to be typed into the text by hand.
-- **Should the third reader check every page that has a number?** The spec calls on it when the first
-  two differ, so for now a number that they both misread in the same way isn't noticed.
+- **Should a run of signs count across a line break?** For now only the one next to the digits does.
+  So if `- ₹` ends a line and `५००` begins the next, the minus can be outvoted without a question.
 
 ## Rules that must always hold
 1. Every word in a transcription was read on that page by at least one reader. Closing a gap before
-   a mark is the only change ever made to a reader's word.
+   a mark is the only change ever made to a reader's word, and the clerk can't put in another.
 2. If the readers disagree about a number, the clerk is asked, even when it's two against one.
 3. A reader that crashes or returns nothing has no vote. A page that nobody could read is reported,
    and is never written out as a blank page.
@@ -38,6 +28,7 @@
   either end counts, unless the other readers break the line there. The clerk gets one passage, with
   the whole of both copies. A line that all agree on has to be a whole line for every reader.
 - With no majority, the text has the version of the first listed reader that has any words there.
+- The clerk chooses one reading of a passage, even if each of them lacks something.
 - If only one reader could read a page, the whole page is one doubt.
 - Output with no letter or digit counts as nothing, so a page that really is blank is reported as
   unread. Those in a terminal's escape sequences don't count. Output that isn't UTF-8 is a failure,
@@ -47,6 +38,9 @@
   months, and Roman numerals in ordinary letters, aren't numbers.
 - A word with no letters that holds %, +, -, − or a currency sign is part of a number when the word
   just before or after it has digits, even on another line. Other punctuation on another line isn't.
+- A number that's spelled out, in Nepali or English, is a number. So is a word that has one in it,
+  such as तीनमहिने, unless it's a listed lookalike such as छलफल. But छ directly before a danda on its
+  line, with or without a space, means "is", and isn't one.
 - छ and the English numbers only count at the start of a word, or after punctuation in it. A number
   word doesn't count if a mark changes its last letter (छोरा), except as in सातौँ and सातै.
 - A mark that follows a space or a line break joins the word before it, on that word's line. After a
@@ -67,5 +61,6 @@
 - A saved page keeps the words, gaps and stretches that it was read with. Its doubts follow today's
   rules, and a `read` that skips it brings its list up to date. If it's read again, the old readings
   that still vote have their gaps closed.
+- An answer stands even if its passage would no longer be asked about, and `--again` still offers it.
 - If two clerks answer the same passage at once, the first answer stands and the second is told.
 - If a text was edited by hand, it's copied to edited/ before an answer or a new reading replaces it.
