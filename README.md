@@ -93,6 +93,10 @@ A mistake that the first two readers both make isn't noticed, even in a number. 
 readers leave out neighboring words, a word that's repeated there, or a punctuation mark, can be lost
 without a question.
 
+छ means both "six" and "is". Directly before a danda (।) on its line it's taken as "is", so a six that
+ends a sentence can be outvoted without a question, unless another reader has a number there. No
+Nepali speaker has checked the number words or their lookalikes, which are in src/numbers.stet.
+
 A missed line can be taken for a misreading of one that resembles it, as in a list of names. If two
 readers have the line word for word, and the vote would overrule both, the clerk is asked. It can
 still be lost without a question if no two readers have it word for word as a whole line, or if a

@@ -167,7 +167,7 @@ test "a number that a closed gap would hide is still in doubt when its page is o
 }
 
 // Saves a page as the last release did, which left gaps open. Each reader has one line of `words`.
-fn save_with_gaps(readers: [(Str, List<Str>)], cuts: Str, answers: Str, text_file: Str) {
+fn save_old_page(readers: [(Str, List<Str>)], cuts: Str, answers: Str, text_file: Str) {
   saved = readers.map(((name, words)) => {
     written = words.map(word => `{"text":"` + word + `","line":0}`).join(",")
     `{"reader":"` + name + `","text":"` + words.join(" ") + `","words":[` + written + "]}"
@@ -177,11 +177,12 @@ fn save_with_gaps(readers: [(Str, List<Str>)], cuts: Str, answers: Str, text_fil
   fields = "\"readings\":[{saved.join(",")}],\"cuts\":{cuts},\"answers\":{answers}"
   write_file("out/records/p.png.json", "\{\"scan_sha256\":\"{scan}\",{fields}}")
   write_file("out/text/p.png.txt", text_file)
+  write_file("out/doubts/p.png.txt", "an old list")
 }
 
 test "a page that was saved with gaps keeps them and its answers, and isn't taken as hand edited" {
   with_tool(() => {
-    save_with_gaps(
+    save_old_page(
       [("a", ["सूचन ा", "३", "१५"]), ("b", ["सूचन ा", "८", "१६"])],
       cuts: "[[0,0],[1,1],[2,2],[3,3]]",
       answers: "[null,1,null]",
@@ -195,7 +196,7 @@ test "a page that was saved with gaps keeps them and its answers, and isn't take
 
 test "a saved reading has its gaps closed when it votes on a page that's read again" {
   with_tool(() => {
-    save_with_gaps([("a", ["च ार", "दिन"])], "[[0],[2]]", "[null]", "च ार दिन\n")
+    save_old_page([("a", ["च ार", "दिन"])], "[[0],[2]]", "[null]", "च ार दिन\n")
     (second, third, summary) = each(
       ("बार दिन", "हार दिन", "1 doubtful passage, read by a, b, c"),
       ("चार दिन", "चार दिन", "0 doubtful passages, read by b, c"),
@@ -233,6 +234,30 @@ test "a sign that a line break parts from its digits is asked about, and a speck
 
         """,
     }
+  })
+}
+
+test "the space in छ । costs no question, but छ elsewhere and another reader's number do" {
+  with_tool(() => {
+    usual = prints("निर्णय भएको छ ।\nम्याद छ महिना हो\nकोठा संख्या छ ।\n")
+    set_readers([usual, prints("निर्णय भएको छ।\nम्याद छु महिना हो\nकोठा संख्या नौ ।\n"), usual])
+    expect run_command(read_page).stdout == "scans/p.png: 2 doubtful passages, read by a, b, c\n"
+    expect read_file("out/doubts/p.png.txt")?.contains("Line 1") == false
+  })
+}
+
+test "a saved answer about छ before a danda stands, and can still be changed" {
+  with_tool(() => {
+    save_old_page(
+      [("a", ["भएको", "छ", "।"]), ("b", ["भएको", "छ।"]), ("c", ["भएको", "छ", "।"])],
+      cuts: "[[0,0,0],[1,1,1],[3,2,3]]",
+      answers: "[null,1]",
+      text_file: "भएको छ।\n",
+    )
+
+    expect run_command("review out").stdout == "\n0 doubtful passages left\n"
+    again = run_command("review out --again", input: "a\n")
+    expect again.stdout.contains("*B) b: छ।") and again.stderr == "" and text() == "भएको छ ।\n"
   })
 }
 

@@ -63,10 +63,14 @@ const ordinary_words: Set<Text> = Set.of(folded_words(lookalikes).flat_map(word 
 }))
 
 // Whether there's a number word in it. Nepali writes a number together with whatever it counts, as
-// in तीनमहिने, so the rest of the word can be anything.
-pub fn is_spelled_out(word: Str) -> Bool {
+// in तीनमहिने, so the rest of the word can be anything. `is_before_danda` says whether the next word
+// on its line starts with one.
+pub fn is_spelled_out(word: Str, is_before_danda: Bool = false) -> Bool {
+  // छ is "six", but directly before a danda it's "is".
+  rest = "{word}{if is_before_danda { "।" } else { "" }}".replace("छ।", "।")
+
   // A strayed mark may belong to the letter before it, as in "च ार", or after, as in "पाँच िदन".
-  has_number_word(word) or (word.has(' ') and has_number_word(word.replace(" ", "")))
+  has_number_word(rest) or (rest.has(' ') and has_number_word(rest.replace(" ", "")))
 }
 
 // ि is drawn before its letter, and a reader may print it there. Closing the gap in "पाँच िदन" then
@@ -124,6 +128,6 @@ fn folded_words(text: Str) -> List<Text> {
 
 expect has_digit(each("२०८०।०५।१२", "रु.500/-", "½", "Ⅳ"))
 expect not has_digit(each("", "सूचना", "।"))
-expect is_spelled_out(each("पाँच", "पांच", "बिस", "दस,", "दुईजनालाई", "पाँचहजारको", "सातौँ", "छ।"))
+expect is_spelled_out(each("पाँच", "पांच", "बिस", "दस,", "दुईजनालाई", "पाँचहजारको", "सातौँ", "छ,"))
 expect is_spelled_out(each("Twenty-five", "(sixth)", "five-year"))
-expect not is_spelled_out(each("", "को", "एकता", "छलफल", "तीनकुने", "कार्यालय", "tenant", "।"))
+expect not is_spelled_out(each("", "को", "एकता", "छलफल", "तीनकुने", "कार्यालय", "tenant", "।", "छ।"))

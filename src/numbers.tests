@@ -96,6 +96,40 @@ test "a word isn't a number because a gap before its mark made it look like one"
   expect not is_asked("सात{gap}\u{93e}", "खाता")
 }
 
+test "छ directly before a danda is left to the vote" {
+  verb = each("छ।", "छ ।", "छ\t।", "(छ ।)", "भएको,छ।", "छ ।यो", "छ।यो")
+  other = each("छ।", "छ ।", "छु ।", "।", "")
+  expect not is_asked(verb, other) and not is_asked(other, verb)
+}
+
+test "छ counts anywhere else, and so does another number beside it or in its place" {
+  number = each(
+    "छ",
+    "छ\n।",
+    "छ, ।",
+    "छ |",
+    "छ ॥",
+    "। छ",
+    "छ।छ",
+    "छवटा ।",
+    "नौ ।",
+    "नौ।",
+    "६ ।",
+    "पाँचछ।",
+    "छ।पाँच",
+  )
+
+  other = each("छु ।", "छ।")
+  expect is_asked(number, other) and is_asked(other, number)
+}
+
+test "no other number word stops counting before a danda" {
+  for word in listed_words() {
+    expect is_spelled_out("{word}।") == (word != "छ")
+    expect is_spelled_out(word, is_before_danda: true) == (word != "छ")
+  }
+}
+
 test "every number word counts, whichever letter follows it" {
   for word in listed_words() {
     expect is_spelled_out(word)

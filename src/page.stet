@@ -62,7 +62,8 @@ pub fn Page.versions(self, stretch: Size) -> List<List<Word>> {
 pub fn Page.doubt(self, stretch: Size) -> Doubt? {
   require stretch < @stretch_count()
 
-  vote.doubt(@versions(stretch))
+  // An earlier release may have asked about more, and the clerk can still change those answers.
+  vote.doubt(@versions(stretch)) else @answers[stretch].map(_ => Doubt.asked_before)
 }
 
 spec fn disputes_a_number(versions: [List<Word>]) -> Bool {
@@ -114,7 +115,9 @@ pub proof fn no_number_changes_unasked(page: Page, stretch: Size, reader: Size) 
   require stretch < page.stretch_count() and reader < page.readings.size
   require page.answers[stretch] is none and not page.open_doubts().has(stretch)
   require any word in page.versions(stretch)[reader] {
-    word.is_number or numbers.has_digit(word.text) or numbers.is_spelled_out(word.text)
+    word.is_number
+      or numbers.has_digit(word.text)
+      or numbers.is_spelled_out(word.text, word.is_before_danda)
   }
 
   spec seen = page.versions(stretch)[reader]

@@ -15,10 +15,13 @@ pub type Word {
   pub readonly text: Text,     // What's compared, written and shown.
   pub readonly key: Text,      // The same for all the ways of encoding one spelling.
   pub readonly line: Size,     // Its line in the reader's output, counting blank ones.
+  pub readonly is_before_danda: Bool,
   pub readonly is_number: Bool,
 }
   claim @key == unicode.nfc_spec(@text)
-  claim if numbers.has_digit(@text) or numbers.is_spelled_out(@text) { @is_number }
+  claim if numbers.has_digit(@text) or numbers.is_spelled_out(@text, @is_before_danda) {
+    @is_number
+  }
 
 pub type Reading {
   pub readonly reader: Text,
@@ -33,6 +36,13 @@ pub type Reading {
   // Closing the gaps is the only change that's made to them.
   claim every word in @words {
     word.text == if @closes_gaps { letters.close_gaps(word.printed) } else { word.printed }
+  }
+  // Only a danda that comes next on its line keeps छ from being a number.
+  claim every at, word in @words {
+    word.is_before_danda
+      == (@words.get(at + 1) is some(next)
+        and next.line == word.line
+        and next.text.starts_with("।"))
   }
   // A sign that's next to digits is part of their number, whichever lines they're on.
   claim every at in 1..@words.size {
@@ -134,9 +144,10 @@ fn words_from(written: [Written], closes_gaps: Bool) -> List<Word> {
     text: used[at].text,
     key: unicode.nfc(used[at].text),
     line: used[at].line,
+    is_before_danda: is_before_danda(used, at),
     is_number: is_beside_digits[at]
       or is_sign_of_digits(used, at)
-      or numbers.is_spelled_out(used[at].text)
+      or numbers.is_spelled_out(used[at].text, is_before_danda(used, at))
       or numbers.precedes_strayed_sign(written[at].text),
   })
 }
@@ -239,6 +250,10 @@ fn is_sign_of_digits(words: [Written], at: Size) -> Bool {
 
 fn extends_number(word: Written, number: Written) -> Bool {
   word.line == number.line and not has_letter(word.text)
+}
+
+fn is_before_danda(words: [Written], at: Size) -> Bool {
+  words.get(at + 1) is some(next) and next.line == words[at].line and next.text.starts_with("।")
 }
 
 fn has_letter(piece: Str) -> Bool { piece.chars.any(c => unicode.is_letter(c)) }

@@ -7,6 +7,7 @@ pub table Doubt | explanation: Str {
   number        | "the readers disagree about a number"
   no_majority   | "no reading has a majority"
   left_out      | "only one reader found these words"
+  asked_before  | "this was asked about before"
 }
 
 pub spec fn is_unanimous(versions: [List<Word>]) -> Bool {
