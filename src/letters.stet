@@ -39,6 +39,8 @@ pub fn close_gaps(word: Str) -> Text {
   claim without_spaces(result) == without_spaces(word)
   claim if is_led_by_mark(result) { is_led_by_mark(word) }
 
+  if not word.has(' ') { return word }
+
   // Nothing changes up to the first character that shows. This counts those, once it has come.
   spec var head = 0
   spec chars = utf8_chars(word)

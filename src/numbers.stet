@@ -67,7 +67,7 @@ const ordinary_words: Set<Text> = Set.of(folded_words(lookalikes).flat_map(word 
 // on its line starts with one.
 pub fn is_spelled_out(word: Str, is_before_danda: Bool = false) -> Bool {
   // छ is "six", but directly before a danda it's "is".
-  rest = "{word}{if is_before_danda { "।" } else { "" }}".replace("छ।", "।")
+  rest = (if is_before_danda { word.trim_suffix("छ") } else { word }).replace("छ।", "।")
 
   // A strayed mark may belong to the letter before it, as in "च ार", or after, as in "पाँच िदन".
   has_number_word(rest) or (rest.has(' ') and has_number_word(rest.replace(" ", "")))
