@@ -112,6 +112,10 @@ start = time.monotonic()
 combine("long", [damaged(long_page) for _ in range(3)])
 print(f"long: {time.monotonic() - start:.1f} s")
 
+# A list of similar names, each missed by one reader, so that no line is agreed by all.
+names = [(" ".join(rng.choices(VOCABULARY[:6], k=3)), rng.randrange(3)) for _ in long_page * 3]
+combine("names", ["\n".join(name for name, missed in names if missed != reader) for reader in range(3)])
+
 # Readers that print rubbish: nothing in common, one word over and over, and no spaces at all.
 combine("unrelated", [" ".join(letter() + letter() for _ in range(5000)) for _ in range(3)])
 combine("stuck", ["क " * 20000, "क ख " * 3000, "क"])
