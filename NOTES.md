@@ -12,11 +12,12 @@
    and is never written out as a blank page.
 4. The clerk isn't asked about what two or more readers all agree on, and sees every reading of what
    is asked.
-5. A letter is never parted from its marks by a vote, or written apart from them on a newly read page.
+5. A letter is never parted from its marks by a vote, or written apart from them on a newly read
+   page.
 6. Once the clerk has been told that an answer is saved, it isn't lost to a crash, to another run,
    to another clerk or to a later release.
-7. On a newly read page, a line that two readers have word for word is never overruled in both without
-   a question, unless a line that all agree on stands between them.
+7. On a newly read page, a line that two readers have word for word is never overruled in both
+   without a question, unless a line that all agree on stands between them.
 
 ## Other rules
 - Two readers outvote one on anything but a number. But if two have nothing where the third has

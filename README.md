@@ -45,17 +45,19 @@ The exit code is 1 if some page couldn't be read, or lacks a vote because a read
 damaged record. It's 2 for a mistake in the command line or a folder that can't be used, and 101 if
 `read` couldn't print its summary. Doubts aren't errors.
 
+An earlier release takes this one's records for damaged, so upgrade everyone who shares a folder.
+
 ## How sure it is
 **Proved:**
 - *Words.* Each text that's written to text/ has the chosen version of every stretch, in order, and
-  all that stands between its spaces was printed by one of that page's readers, or is such a word with
-  its gaps closed (`सूचन ा` becomes `सूचना`). Closing changes nothing but spaces. Which gaps close,
-  finding the spaces in a reader's output, and where the text's lines break, are only tested.
+  all that stands between its spaces was printed by one of that page's readers, or is such a word
+  with its gaps closed (`सूचन ा` becomes `सूचना`). Closing changes nothing but spaces. Which gaps
+  close, finding the spaces in a reader's output, and where the text's lines break, are only tested.
 - *Numbers.* If a reader has a number in a stretch, then either the version that's used has the same
   words as that reader's, or the stretch is an open doubt until the clerk answers. Any word with a
-  digit, 0 to 9 or ० to ९, is a number. So is a word next to it, even on another line, that has no
-  letters and holds %, +, -, − or a currency sign. So is any that's found to have another digit or a
-  number word in it. Finding those, and telling letters and currency signs, are only tested.
+  digit, 0 to 9 or ० to ९, is a number. So is any that's found to have another digit or a number
+  word in it, and any next to digits, even on another line, that's found to have a sign (%, +, -, −
+  or a currency's) and no letters. But finding those is only tested.
 - *Agreement.* Two words agree just when Unicode holds them to be the same spelling (canonically
   equivalent). That Unicode's tables never make two different digits equivalent is only tested. A
   stretch is only settled without the clerk if two readers agree on the version that's used, and one
@@ -84,7 +86,7 @@ counts as damaged, and a new page that did would stop the program.
 - Which readers are called, which output counts as nothing, and stopping readers with all that they
   started.
 - That saved answers survive crashes and power cuts, and other clerks and runs at the same time.
-- That records from the first release still open with their answers.
+- That records from earlier releases still open with their answers.
 - How good the alignment is. On made-up pages with about 6% of the words and 2% of the lines damaged
   by each reader, the result has a quarter of the best reader's errors, and one doubt for every 50
   words. It hasn't been tried with real recognition programs.
@@ -99,5 +101,5 @@ Nepali speaker has checked the number words or their lookalikes, which are in sr
 
 A missed line can be taken for a misreading of one that resembles it, as in a list of names. If two
 readers have the line word for word, and the vote would overrule both, the clerk is asked. It can
-still be lost without a question if no two readers have it word for word as a whole line, or if a
-whole line that all agree on stands between the two copies.
+still be lost without a question if no two readers have it word for word as a whole line, if a
+whole line that all agree on stands between the two copies, or if the page has that line twice.
