@@ -1,23 +1,25 @@
 # Notes
 
 ## Open questions
-- **Should a run of signs count across a line break?** For now only the one next to the digits does.
-  So if `- ₹` ends a line and `५००` begins the next, the minus can be outvoted without a question.
+None.
 
 ## Rules that must always hold
 1. Every word in a transcription was read on that page by at least one reader. Closing a gap before
-   a mark is the only change ever made to a reader's word, and the clerk can't put in another.
+   a mark is the only change ever made to a reader's word, and the clerk can't put in another. A
+   typed word with a digit was read in that very passage.
 2. If the readers disagree about a number, the clerk is asked, even when it's two against one.
 3. A reader that crashes or returns nothing has no vote. A page that nobody could read is reported,
-   and is never written out as a blank page.
+   and is never written out as a blank page. Nor is a reply saved that would leave a page blank.
 4. The clerk isn't asked about what two or more readers all agree on, and sees every reading of what
    is asked.
 5. A letter is never parted from its marks by a vote, or written apart from them on a newly read
    page.
 6. Once the clerk has been told that an answer is saved, it isn't lost to a crash, to another run,
-   to another clerk or to a later release.
+   to another clerk or to a later release, whether it was typed or chosen. A refused reply changes
+   nothing.
 7. On a newly read page, a line that two readers have word for word is never overruled in both
    without a question, unless a line that all agree on stands between them.
+8. A passage that's set aside is never counted as settled.
 
 ## Other rules
 - Two readers outvote one on anything but a number. But if two have nothing where the third has
@@ -29,7 +31,18 @@
   either end counts, unless the other readers break the line there. The clerk gets one passage, with
   the whole of both copies. A line that all agree on has to be a whole line for every reader.
 - With no majority, the text has the version of the first listed reader that has any words there.
-- The clerk chooses one reading of a passage, even if each of them lacks something.
+- A typed passage is split into words as a reader's output is, and they're compared as in the vote.
+  Only if no reading has a word will one do that differs by the joiners U+200C and U+200D. The text
+  gets the first match in the first listed reading that has one, as that reader encoded it.
+- A typed `//` is always a line break, even if a reader has it as a word. Two or more make one blank
+  line. At a passage's end they replace the readers' break, and if two passages both type one where
+  they meet, the larger is used. A page never begins or ends with a blank line.
+- `=` alone, for what every reader has as a whole line, leaves a blank line. `= //` leaves none.
+- `X` is refused like any other reply if the text would then have no letter or digit. Those are
+  counted as in a reader's output.
+- Setting aside withdraws any earlier answer, and is saved as safely as an answer. The passage is then
+  doubtful even if today's rules wouldn't ask about it.
+- `review --page` takes its pages in the folder's order, and each only once.
 - If only one reader could read a page, the whole page is one doubt.
 - Output with no letter or digit counts as nothing, so a page that really is blank is reported as
   unread. Those in a terminal's escape sequences don't count. Output that isn't UTF-8 is a failure,
@@ -37,8 +50,9 @@
 - Words are compared in Unicode's NFC form, and written as the reader encoded them. ५ and 5 differ.
 - A run of punctuation that stands beside digits, on their line, is part of the number. Names of
   months, and Roman numerals in ordinary letters, aren't numbers.
-- A word with no letters that holds %, +, -, − or a currency sign is part of a number when the word
-  just before or after it has digits, even on another line. Other punctuation on another line isn't.
+- A word with no letters that holds %, +, -, − or a currency sign is a sign. It's part of a number
+  when only other signs stand between it and the digits, even across lines. Other punctuation on
+  another line isn't.
 - A number that's spelled out, in Nepali or English, is a number. So is a word that has one in it,
   such as तीनमहिने, unless it's a listed lookalike such as छलफल. But छ directly before a danda on its
   line, with or without a space, means "is", and isn't one.
@@ -55,13 +69,15 @@
   can't be listed twice.
 - A page is known by its scan's file name. A different scan of the same name is refused.
 - A page that lacks a vote is read again by the next run, unless the clerk has answered any of it.
-  To read any other page again, remove its file from records/.
+  Setting aside doesn't count as answering, and is forgotten if the page's readings change. To read
+  any other page again, remove its file from records/.
 - When a page is read again, a reader's new reading replaces its old one. Other readers' old readings
   still vote, if they differ from the new ones and that makes at most three. If a number would be
   dropped for lack of room, the saved page stays, and the run says so.
 - A saved page keeps the words, gaps and stretches that it was read with. Its doubts follow today's
   rules, and a `read` that skips it brings its list up to date. If it's read again, the old readings
-  that still vote have their gaps closed.
+  that still vote have their gaps closed. A word that was saved with a gap is typed with that gap.
 - An answer stands even if its passage would no longer be asked about, and `--again` still offers it.
-- If two clerks answer the same passage at once, the first answer stands and the second is told.
+- If two clerks answer or set aside the same passage at once, the first reply stands and the second
+  clerk is told.
 - If a text was edited by hand, it's copied to edited/ before an answer or a new reading replaces it.
