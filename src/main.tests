@@ -237,6 +237,15 @@ test "a sign that a line break parts from its digits is asked about, and a speck
   })
 }
 
+test "a minus isn't outvoted because a currency sign and a line break part it from its digits" {
+  with_tool(() => {
+    without = prints("बाँकी रकम ₹\n५०० हो\n")
+    set_readers([prints("बाँकी रकम - ₹\n५०० हो\n"), without, without])
+    expect run_command(read_page)
+      == CommandResult { stdout: "scans/p.png: 1 doubtful passage, read by a, b, c\n" }
+  })
+}
+
 test "the space in छ । costs no question, but छ elsewhere and another reader's number do" {
   with_tool(() => {
     usual = prints("निर्णय भएको छ ।\nम्याद छ महिना हो\nकोठा संख्या छ ।\n")

@@ -69,6 +69,17 @@ test "a sign is part of the digits next to it across any gap, on either side" {
   }
 }
 
+test "every sign in a run is part of the number, wherever the lines break" {
+  gaps = [each(" ", "\n"), each(" ", "\n"), each(" ", "\n\n")]
+  before = "{gaps[0]}+{gaps[1]}₹{gaps[2]}५००"
+  after = "५००{gaps[0]}/-{gaps[1]}%{gaps[2]}"
+  for sign in sign_words {
+    for (a, b) in [("{sign}{before}", "|{before}"), ("{after}{sign}", "{after}|")] {
+      expect is_asked(a, b) and is_asked(b, a)
+    }
+  }
+}
+
 test "nothing else on another line is part of a number" {
   (odd, usual) = each(
     ("१५\n|", "१५\n"),
@@ -77,6 +88,8 @@ test "nothing else on another line is part of a number" {
     ("१५\n% ।", "१५\n%"),
     ("१५ ।\n-", "१५ ।\n"),
     ("१५\n| -", "१५\n|"),
+    ("१५\n% | -", "१५\n% |"),
+    ("- रु ₹\n१५", "रु ₹\n१५"),
     ("१५\nउप-सचिव", "१५\nउपसचिव"),
     ("पाँच\n-", "पाँच\n"),
   )

@@ -44,15 +44,19 @@ pub type Reading {
         and next.line == word.line
         and next.text.starts_with("।"))
   }
-  // A sign that's next to digits is part of their number, whichever lines they're on.
-  claim every at in 1..@words.size {
-    keeps_sign(@words[at - 1], @words[at]) and keeps_sign(@words[at], @words[at - 1])
+  // A run of signs that's next to digits is part of their number, whichever lines they're on.
+  claim every digits in 0..@words.size {
+    every sign in 0..@words.size { keeps_sign(@words, digits, sign) }
   }
 
-spec fn keeps_sign(digits: Word, sign: Word) -> Bool {
-  if numbers.has_digit(digits.text) and numbers.has_sign(sign.text) and not has_letter(sign.text) {
-    sign.is_number
+spec fn keeps_sign(words: [Word], digits: Int, sign: Int) -> Bool {
+  is_run = every at, word in words {
+    if digits < at <= sign or sign <= at < digits {
+      numbers.has_sign(word.text) and not has_letter(word.text)
+    }
   }
+
+  if numbers.has_digit(words[digits].text) and is_run { words[sign].is_number }
 }
 
 // Returns none if no letter or digit shows in the text. For a page that they can't read, readers
@@ -138,7 +142,9 @@ fn words_from(written: [Written], closes_gaps: Bool) -> List<Word> {
     }
   })
 
-  is_beside_digits = beside_digits(used)
+  has_digits = used.map(word => numbers.has_digit(word.text))
+  is_beside_digits = beside_digits(used, has_digits)
+  is_sign_of_digits = signs_of_digits(used, has_digits)
   List.filled_by(written.size, at => Word {
     printed: written[at].text,
     text: used[at].text,
@@ -146,7 +152,7 @@ fn words_from(written: [Written], closes_gaps: Bool) -> List<Word> {
     line: used[at].line,
     is_before_danda: is_before_danda(used, at),
     is_number: is_beside_digits[at]
-      or is_sign_of_digits(used, at)
+      or is_sign_of_digits[at]
       or numbers.is_spelled_out(used[at].text, is_before_danda(used, at))
       or numbers.precedes_strayed_sign(written[at].text),
   })
@@ -223,13 +229,14 @@ fn word_for_mark(words: [Written]) -> Size {
 
 // For each word, whether it has digits, or only punctuation leads from it to some on its line.
 // That's part of the number, as in "१२ . ५", "२०८० । ५" or "- ₹ १५".
-fn beside_digits(words: [Written]) -> List<Bool> {
+fn beside_digits(words: [Written], has_digits: [Bool]) -> List<Bool> {
+  require has_digits.size == words.size
   claim result.size == words.size
-  claim every at, word in words {
-    if numbers.has_digit(word.text) { result[at] }
+  claim every at in 0..words.size {
+    if has_digits[at] { result[at] }
   }
 
-  var found = words.map(word => numbers.has_digit(word.text))
+  var found = copy has_digits
   for at in 1..words.size {
     if found[at - 1] and extends_number(words[at], words[at - 1]) { found[at] = true }
   }
@@ -241,12 +248,24 @@ fn beside_digits(words: [Written]) -> List<Bool> {
   found
 }
 
-// Unlike other punctuation, a sign belongs to the digits next to it even across a line break.
-fn is_sign_of_digits(words: [Written], at: Size) -> Bool {
-  numbers.has_sign(words[at].text)
-    and not has_letter(words[at].text)
-    and [at - 1, at + 1].any(near => words.get(near) is some(word) and numbers.has_digit(word.text))
+// For each word, whether it has digits, or only signs lead from it to some. Unlike other
+// punctuation, signs belong to a number even across a line break.
+fn signs_of_digits(words: [Written], has_digits: [Bool]) -> List<Bool> {
+  require has_digits.size == words.size
+
+  var found = copy has_digits
+  for at in 1..words.size {
+    if found[at - 1] and is_sign(words[at].text) { found[at] = true }
+  }
+
+  for at in reverse 1..words.size {
+    if found[at] and is_sign(words[at - 1].text) { found[at - 1] = true }
+  }
+
+  found
 }
+
+fn is_sign(word: Str) -> Bool { numbers.has_sign(word) and not has_letter(word) }
 
 fn extends_number(word: Written, number: Written) -> Bool {
   word.line == number.line and not has_letter(word.text)

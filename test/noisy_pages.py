@@ -124,7 +124,7 @@ combine("unspaced", ["क" * 1_300_000, "ख" * 1_300_000, "छ" * 1_300_000])
 # One that's stuck on any kind of thing that the rules look at, until it has nearly filled
 # --max-bytes. Work that grew with the square of that would run far past the time limit.
 UNITS = ["साता", "एक ा", "क्", "\u0951\u093c", "\u200d", "tenant-", " ।", "\x1b[0m",
-         "क ि", " \u200d", "क \u200d ा"]
+         "क ि", " \u200d", "क \u200d ा", "\n₹₹₹"]
 for number, unit in enumerate(UNITS):
     stuck = "यो १ " + unit * (4_000_000 // len(unit.encode()))
     combine(f"repeated{number}", [stuck, "यो साता", "यो साता"])
