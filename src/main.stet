@@ -1,5 +1,5 @@
 // three-readings read --out FOLDER --reader NAME=COMMAND... SCAN...
-// three-readings review FOLDER
+// three-readings review [--again] [--page NAME]... FOLDER
 import cli
 import exec
 import io
@@ -47,7 +47,8 @@ data ReadOptions {
 } where readers.size >= 2, "--reader is needed at least twice"
 
 data ReviewOptions {
-  again: Bool,  // also ask about the passages that have been answered
+  again: Bool,        // also ask about the passages that have been answered
+  pages: List<Text>,  // only ask about and count these pages
 }
 
 type Positive = Int where it >= 1
@@ -61,6 +62,8 @@ ReadOptions is cli.Cli {
   jobs as "-j --jobs"
   timeout as "--timeout DURATION"
 }
+
+ReviewOptions is cli.Cli { pages as "--page NAME" }
 
 fn read(scans: [cli.File], options: ReadOptions) -> u8 {
   listed = readers.parse(options.readers)
@@ -84,14 +87,13 @@ fn main() -> u8 {
   action = cli.read<Action>("three-readings") catch e { return cli.report(e) }
   match action {
     :read(scans, options) => read(scans, options)
-    :review(out, options) => if review.run(Folder.existing(out.path()), options.again) {
-      0
-    } else {
-      1
+    :review(out, options) => {
+      if review.run(Folder.existing(out.path()), options.pages, options.again) { 0 } else { 1 }
     }
   } catch e {
     match e {
       readers.BadReader(bad) => report.problem("reader {bad.name}", bad.problem)
+      review.UnknownPage(page) => report.problem(page.name, "the folder has no page of that name")
       io.Error(cause) => io.print_error("three-readings: {cause}")
     }
 

@@ -380,6 +380,29 @@ test "--again lets the clerk change an answer" {
   })
 }
 
+test "--page asks about and counts only the pages that it names, each of them once" {
+  with_read_page(() => {
+    _ = run_command("{read_page} scans/q.png")
+    write_file("out/records/a.png.json", "[")
+    one = run_command("review --page q.png out", input: "c\n\n")
+    expect one.exit_code == 0 and not one.stdout.contains("p.png")
+    expect one.stdout.ends_with("\n1 doubtful passage left\n") and text() == "वडा ३ मा १६ दिन\n"
+
+    both = run_command("review --page q.png --page p.png --page q.png out", input: "\n".repeat(9))
+    expect both.stdout.count("Line") == 3 and both.stdout.ends_with("\n3 doubtful passages left\n")
+  })
+}
+
+test "an unknown --page stops the review before anything is asked" {
+  with_read_page(() => {
+    name = each("q.png", "p", "scans/p.png", "../records/p.png")
+    expect run_command("review --page p.png --page {name} out", input: "c\n") == CommandResult {
+      exit_code: 2,
+      stderr: "three-readings: {name}: the folder has no page of that name\n",
+    }
+  })
+}
+
 test "an answer doesn't destroy a correction that was made by hand" {
   with_read_page(() => {
     write_file("out/text/p.png.txt", "वडा ९ मा १६ दिन\n")

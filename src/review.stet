@@ -67,10 +67,18 @@ fn review_page(out: Folder, name: Str, asks_again: Bool) -> Bool {
   true
 }
 
+pub data UnknownPage { name: Text }
+
+// With none wanted, it's all of the folder's pages.
+fn select(names: [Text], wanted: [Text]) -> List<Text> {
+  if wanted.first_where(name => not names.has(name)) is some(name) { fail UnknownPage { name } }
+  names.filter(name => wanted.is_empty() or wanted.has(name))
+}
+
 // Returns false if some page's record was damaged.
-pub fn run(out: Folder, asks_again: Bool) -> Bool {
+pub fn run(out: Folder, pages: [Text], asks_again: Bool) -> Bool {
   var is_asking = true, is_sound = true, left = 0
-  for name in out.names() {
+  for name in select(out.names(), pages) {
     {
       if is_asking { is_asking = review_page(out, name, asks_again) }
       if out.load(name) is some(record) { left += record.page.open_doubts().size }
