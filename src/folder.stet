@@ -5,6 +5,7 @@ import io
 import sha256
 import ./page { Page }
 import ./readers
+import ./readings
 import ./record { Record }
 import ./report
 import ./transcript
@@ -16,6 +17,9 @@ pub table Conflict | message: Str {
   other_scan       | "the folder has a different scan of that name, so rename this one"
   changed          | "someone else has changed this page meanwhile"
 }
+
+// An answer would leave the page with no letter or digit.
+pub data BlankPage {}
 
 pub fn Folder.create(top: Path) -> Folder {
   io.make_folders("{top}/text")
@@ -131,6 +135,9 @@ pub fn Folder.answer(self, name: Str, seen: Page, stretch: Size, reader: Size) -
       and saved.page.answers == found.page.answers.with_item_at(stretch, reader)
   }
 
+  claim before Folder.save(_, _, saved) { not readings.is_blank(transcript.text_of(saved.page)) }
+  claim if fails BlankPage { Folder.save never called }
+
   _lock = @lock()
   var record = @load(name) else fail Conflict.changed
   is_same_page = record.page.readings == seen.readings and record.page.cuts == seen.cuts
@@ -138,7 +145,9 @@ pub fn Folder.answer(self, name: Str, seen: Page, stretch: Size, reader: Size) -
     fail Conflict.changed
   }
 
+  // This goes by the record and not by `seen`, since another clerk may have emptied the rest.
   record.page.answer(stretch, reader)
+  if readings.is_blank(transcript.text_of(record.page)) { fail BlankPage {} }
   @save(name, record)
   record.page
 }

@@ -77,3 +77,11 @@ test "an answer isn't saved to a page that has since been read again, or removed
   io.remove("out/records/p.json")
   expect out.answer("p", reread, 0, 1) fails Conflict.changed
 }
+
+test "two clerks can't blank a page between them" {
+  out = Folder.create("out")
+  seen = out.add("p", record_of(["सूचना । । ।", "। । । जारी"]))
+  first = out.answer("p", seen, 0, 1)
+  expect out.answer("p", seen, 2, 0) fails BlankPage {}
+  expect out.find("p", "00") == first
+}

@@ -380,6 +380,27 @@ test "--again lets the clerk change an answer" {
   })
 }
 
+fn page_files() -> List<Text?> {
+  ["text/p.png.txt", "doubts/p.png.txt", "records/p.png.json"].map(path => read_file("out/{path}"))
+}
+
+test "a choice that would leave the page blank is refused, and changes nothing" {
+  with_tool(() => {
+    set_readers([prints("सूचना । । ।"), prints("। । । जारी")])
+    _ = run_command("read -o out -r a=a -r b=b scans/p.png")
+    _ = run_command("review out", input: "b\n")
+    expect text() == "। । । जारी\n"
+
+    write_file("out/text/p.png.txt", "edited by hand")
+    before = page_files()
+    refused = run_command("review out", input: "a\n")
+    expect refused.stdout.contains(") Not saved: that would leave the page blank.\nWhich is")
+    expect refused.stderr == "" and page_files() == before
+    expect run_command("review out", input: "a\nb\n").stdout
+      .ends_with("\n0 doubtful passages left\n")
+  })
+}
+
 test "--page asks about and counts only the pages that it names, each of them once" {
   with_read_page(() => {
     _ = run_command("{read_page} scans/q.png")

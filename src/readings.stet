@@ -71,10 +71,12 @@ pub fn Reading.of(reader: Str, text: Str) -> Reading? {
 
   claim if result is some(reading) { reading.closes_gaps }
 
-  if not has_letter_or_digit(what_shows(text)) { return none }
+  if is_blank(text) { return none }
   Reading.with_words(reader, text, split(text), closes_gaps: true)
     else panic("splitting keeps every word")
 }
+
+pub fn is_blank(text: Str) -> Bool { not has_letter_or_digit(what_shows(text)) }
 
 // Leaves out a terminal's escape sequences, and characters that have no shape.
 fn what_shows(text: Str) -> Text {

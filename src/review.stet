@@ -3,7 +3,7 @@ import io
 import printf
 import system
 import unicode
-import ./folder { Conflict, Folder }
+import ./folder { BlankPage, Conflict, Folder }
 import ./page { Page }
 import ./report
 import ./transcript { Transcript }
@@ -41,6 +41,28 @@ fn save_answer(out: Folder, name: Str, seen: Page, stretch: Size, reader: Size) 
   page
 }
 
+fn refuse(reason: Str) {
+  io.write_stdout("Not saved: {printf.replace_control_chars(reason)}.\n")
+}
+
+// Asks until a reply isn't refused. Returns false if the clerk quit.
+fn review_passage(out: Folder, name: Str, edit page: Page, stretch: Size) -> Bool {
+  loop {
+    reader = match ask(page.readings.size) {
+      :quit => return false
+      :skip => return true
+      :choose(chosen) => chosen
+    }
+
+    page = save_answer(out, name, page, stretch, reader) catch BlankPage(_) {
+      refuse("that would leave the page blank")
+      continue
+    }
+
+    return true
+  }
+}
+
 // Returns false if the clerk quit.
 fn review_page(out: Folder, name: Str, asks_again: Bool) -> Bool {
   var page = (out.load(name) else return true).page
@@ -49,16 +71,12 @@ fn review_page(out: Folder, name: Str, asks_again: Bool) -> Bool {
     if page.doubt(stretch) is not none and (asks_again or page.answers[stretch] is none) {
       passage = report.passage(page, Transcript.of(page), stretch)
       io.write_stdout("\n{printf.replace_control_chars(name)}\n{passage}")
-      match ask(page.readings.size) {
-        :quit => return false
-        :skip => {}
-        :choose(reader) => {
-          page = save_answer(out, name, page, stretch, reader) catch Conflict.changed {
-            io.write_stdout("Not saved: {Conflict.changed.message}.\n")
-            return review_page(out, name, asks_again)
-          }
-        }
+      goes_on = review_passage(out, name, edit page, stretch) catch Conflict.changed {
+        refuse(Conflict.changed.message)
+        return review_page(out, name, asks_again)
       }
+
+      if not goes_on { return false }
     }
 
     stretch += 1
