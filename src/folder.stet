@@ -3,6 +3,7 @@
 import codec
 import io
 import sha256
+import ./answers { Answer, settles }
 import ./page { Page }
 import ./readers
 import ./readings
@@ -72,14 +73,15 @@ fn Folder.page_for(self, name: Str, scan_sha256: Str) -> Page? {
   record.page
 }
 
-// Whether failures left it short of readings. Once the clerk has begun on it, it stays as it is.
+// Whether failures left it short of readings. It stays as it is once the clerk has settled any of
+// it.
 pub fn needs_rereading(page: Page) -> Bool {
-  readers.wanted(page.readings) > 0 and page.answers.all(answer => answer is none)
+  readers.wanted(page.readings) > 0 and page.answers.all(answer => not settles(answer))
 }
 
 fn may_replace(earlier: Page, page: Page) -> Bool {
   claim if result {
-    every answer in earlier.answers { answer is none }
+    every answer in earlier.answers { not settles(answer) }
   }
 
   is_better = readers.wanted(page.readings) == 0 or page.readings.size > earlier.readings.size
@@ -95,8 +97,14 @@ pub fn Folder.add(self, name: Str, record: Record) -> Page {
     saved_name == name
       and last Folder.load(self, name) returned found
       and if found is some(earlier) {
-        every answer in earlier.page.answers { answer is none }
+        every answer in earlier.page.answers { not settles(answer) }
       }
+  }
+
+  // What was set aside is only asked afresh if the readings have changed.
+  claim before Folder.save(_, _, saved) {
+    last Folder.load(self, name) returned found
+      and if found is some(earlier) { earlier.page.readings != saved.page.readings }
   }
 
   // No reader's numbers are forgotten because it failed, or wasn't called, on a later try.
@@ -117,9 +125,9 @@ pub fn Folder.add(self, name: Str, record: Record) -> Page {
   record.page
 }
 
-// Saves the clerk's choice, provided that the question is still as it was in `seen`. Returns the
+// Saves the clerk's answer, provided that the question is still as it was in `seen`. Returns the
 // page as it now is, with any answers that others have given.
-pub fn Folder.answer(self, name: Str, seen: Page, stretch: Size, reader: Size) -> Page {
+pub fn Folder.answer(self, name: Str, seen: Page, stretch: Size, answer: Answer) -> Page {
   claim if succeeds { Folder.save returned _ }
 
   // It saves the record that it found with this one answer changed, and never overwrites an answer
@@ -132,7 +140,7 @@ pub fn Folder.answer(self, name: Str, seen: Page, stretch: Size, reader: Size) -
       and found.page.answers[stretch] == seen.answers[stretch]
       and saved.page.readings == found.page.readings
       and saved.page.cuts == found.page.cuts
-      and saved.page.answers == found.page.answers.with_item_at(stretch, reader)
+      and saved.page.answers == found.page.answers.with_item_at(stretch, answer)
   }
 
   claim before Folder.save(_, _, saved) { not readings.is_blank(transcript.text_of(saved.page)) }
@@ -146,7 +154,7 @@ pub fn Folder.answer(self, name: Str, seen: Page, stretch: Size, reader: Size) -
   }
 
   // This goes by the record and not by `seen`, since another clerk may have emptied the rest.
-  record.page.answer(stretch, reader)
+  record.page.answer(stretch, answer)
   if readings.is_blank(transcript.text_of(record.page)) { fail BlankPage {} }
   @save(name, record)
   record.page

@@ -49,7 +49,7 @@ test "a page is only replaced if it was short of readings, and now has more" {
 test "a page that the clerk has answered is never replaced" {
   out = Folder.create("out")
   var answered = record_of(["क", "ख"])
-  answered.page.answer(0, 1)
+  answered.page.answer(0, :chosen(1))
   _ = out.add("p", answered)
   expect out.add("p", record_of(["क", "ख", "क"])) == answered.page
 }
@@ -71,17 +71,17 @@ test "an answer isn't saved to a page that has since been read again, or removed
   out = Folder.create("out")
   seen = out.add("p", record_of(["३", "८"]))
   reread = out.add("p", record_of(["८", "३", "३"]))
-  expect out.answer("p", seen, 0, 1) fails Conflict.changed
+  expect out.answer("p", seen, 0, :chosen(1)) fails Conflict.changed
   expect out.find("p", "00") == reread
 
   io.remove("out/records/p.json")
-  expect out.answer("p", reread, 0, 1) fails Conflict.changed
+  expect out.answer("p", reread, 0, :chosen(1)) fails Conflict.changed
 }
 
 test "two clerks can't blank a page between them" {
   out = Folder.create("out")
   seen = out.add("p", record_of(["सूचना । । ।", "। । । जारी"]))
-  first = out.answer("p", seen, 0, 1)
-  expect out.answer("p", seen, 2, 0) fails BlankPage {}
+  first = out.answer("p", seen, 0, :chosen(1))
+  expect out.answer("p", seen, 2, :chosen(0)) fails BlankPage {}
   expect out.find("p", "00") == first
 }

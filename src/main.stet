@@ -47,7 +47,7 @@ data ReadOptions {
 } where readers.size >= 2, "--reader is needed at least twice"
 
 data ReviewOptions {
-  again: Bool,        // also ask about the passages that have been answered
+  again: Bool,        // also ask about the passages that have been answered or set aside
   pages: List<Text>,  // only ask about and count these pages
 }
 

@@ -141,7 +141,7 @@ test "a vowel sign is written with its letter, even if two readers part them" {
           *A) a: ५
            B) b: ६
            C) c: ५
-        Which is on the page? (A, B, C; Enter to skip; Q to quit) Saved.
+        Which is on the page? (A, B, C; X to set aside; Enter to skip; Q to quit) Saved.
 
         0 doubtful passages left
 
@@ -222,14 +222,14 @@ test "a sign that a line break parts from its digits is asked about, and a speck
            A) a: %
           *B) b: (nothing)
            C) c: (nothing)
-        Which is on the page? (A, B, C; Enter to skip; Q to quit)\u{20}
+        Which is on the page? (A, B, C; X to set aside; Enter to skip; Q to quit)\u{20}
         p.png
         Line 2: the readers disagree about a number
           १० लाग्ने बाँकी रकम [?] ५०० हो वडा ७
            A) a: -
           *B) b: (nothing)
            C) c: (nothing)
-        Which is on the page? (A, B, C; Enter to skip; Q to quit)\u{20}
+        Which is on the page? (A, B, C; X to set aside; Enter to skip; Q to quit)\u{20}
         2 doubtful passages left
 
         """,
@@ -344,7 +344,7 @@ test "the clerk's answers go into the text, and off the list" {
           *A) a: ३
            B) b: ३
            C) c: ८
-        Which is on the page? (A, B, C; Enter to skip; Q to quit) Which is on the page? (A, B, C; Enter to skip; Q to quit) Saved.
+        Which is on the page? (A, B, C; X to set aside; Enter to skip; Q to quit) Which is on the page? (A, B, C; X to set aside; Enter to skip; Q to quit) Saved.
 
         p.png
         Line 1: the readers disagree about a number
@@ -352,7 +352,7 @@ test "the clerk's answers go into the text, and off the list" {
            A) a: १५
           *B) b: १६
            C) c: १६
-        Which is on the page? (A, B, C; Enter to skip; Q to quit)\u{20}
+        Which is on the page? (A, B, C; X to set aside; Enter to skip; Q to quit)\u{20}
         1 doubtful passage left
 
         """,
@@ -481,7 +481,7 @@ test "a clerk who is too late doesn't overwrite another's answer" {
     slow = start_command("review out", has_terminal: true)
     scenarios.wait(1s)
     _ = run_command("review out", input: "c\na\n")
-    slow.type_text("a\n")
+    slow.type_text(each("a\n", "x\n"))
     expect slow.wait_for_exit(1m) == 0 and slow.terminal_output().contains("Not saved")
     expect text() == "वडा ८ मा १५ दिन\n"
   })
@@ -499,5 +499,79 @@ test "an answer that's reported as saved survives whatever fails" {
     expect after.exit_code == 0 and after.stdout.count("Line") <= 2 - saved
     if saved > 0 { expect text()?.starts_with("वडा ८") == true }
     if saved > 1 { expect text() == "वडा ८ मा १५ दिन\n" }
+  })
+}
+
+test "a passage that's set aside loses its answer, stays in doubt, and waits for --again" {
+  with_read_page(() => {
+    _ = run_command("review out", input: "c\n")
+    first = run_command("review out --again", input: "x\n").stdout
+    expect first.contains(") Set aside.\n") and text() == "वडा ३ मा १६ दिन\n"
+    expect first.ends_with("\n2 doubtful passages left, 1 set aside\n")
+    expect run_command(read_page).stdout == "scans/p.png: 2 doubtful passages, read by a, b, c\n"
+
+    marked = "\nLine 1: the readers disagree about a number (set aside)\n  वडा [?] मा"
+    expect read_file("out/doubts/p.png.txt")?.contains(marked) == true
+    second = run_command("review out", input: "a\n").stdout
+    expect second.count("Line") == 1
+      and second.ends_with("\n1 doubtful passage left, 1 set aside\n")
+
+    again = run_command("review out --again", input: "c\n").stdout
+    expect again.contains(marked) and again.ends_with("\n0 doubtful passages left\n")
+    expect text() == "वडा ८ मा १५ दिन\n"
+  })
+}
+
+test "a passage that only an earlier release asked about is in doubt once it's set aside" {
+  with_tool(() => {
+    old_readers: List<(Str, List<Str>)> = [("a", ["छ", "।"]), ("b", ["छ।"]), ("c", ["छ", "।"])]
+    save_old_page(old_readers, "[[0,0,0],[2,1,2]]", "[1]", "छ।\n")
+    result = run_command("review out --again", input: "x\n")
+    expect result.stdout.ends_with("\n1 doubtful passage left, 1 set aside\n") and text() == "छ ।\n"
+  })
+}
+
+test "an answer isn't withdrawn if the vote's version would leave the page blank" {
+  with_tool(() => {
+    set_readers(["क । । । | | |", "। । । ख | | |", "। । । | | | ग"].map(output => prints(output)))
+    _ = run_command(read_page)
+    _ = run_command("review out", input: "a\n")
+    before = page_files()
+    expect run_command("review out --again", input: "x\n").stdout.contains("leave the page blank")
+    expect page_files() == before and text() == "क । । । | | |\n"
+  })
+}
+
+test "setting aside lets a page be read again, and lasts until its readings change" {
+  with_tool(() => {
+    set_readers([prints("वडा ३"), prints("वडा ८"), crashes()])
+    _ = run_command(read_page)
+    _ = run_command("review out", input: "x\n")
+    expect run_command(read_page).exit_code == 1 and Exec.calls.size == 6
+    expect run_command("review out").stdout == "\n1 doubtful passage left, 1 set aside\n"
+
+    set_readers([prints("वडा ३"), prints("वडा ८"), prints("वडा ९")])
+    expect run_command(read_page)
+      == CommandResult { stdout: "scans/p.png: 1 doubtful passage, read by a, b, c\n" }
+    afresh = run_command("review out").stdout
+    expect afresh.contains("C) c: ९") and afresh.ends_with("\n1 doubtful passage left\n")
+  })
+}
+
+test "a passage that's reported as set aside stays so whatever fails" {
+  with_read_page(() => {
+    _ = run_command("review out", input: "c\na\n")
+    var is_told = false
+    simulate(() => {
+      is_told = run_command("review out --again", input: "x\n").stdout.contains("Set aside.")
+    })
+
+    scenarios.power_loss()
+    after = run_command("review out")
+    expect after.exit_code == 0
+    if is_told {
+      expect after.stdout == "\n1 doubtful passage left, 1 set aside\n"
+      expect text() == "वडा ३ मा १५ दिन\n"
+    }
   })
 }

@@ -1,4 +1,5 @@
 // One page: its readings, how they line up, and what the clerk has decided.
+import ./answers { Answer, TypedWord, settles }
 import ./numbers
 import ./readings { Reading, Word, same_spelling, same_words }
 import ./stretches { Cut }
@@ -7,17 +8,15 @@ import ./vote { Doubt }
 pub type Page {
   pub readonly readings: List<Reading>,
   pub readonly cuts: List<Cut>,
-  // For each stretch, the reader whose version the clerk chose.
-  pub readonly answers: List<Size?>,
+  pub readonly answers: List<Answer?>,  // One for each stretch.
 }
   claim is_consistent(@readings, @cuts, @answers)
 
 // The cuts go from the start of each reading to its end, so that no word escapes the vote.
-fn is_consistent(all: [Reading], cuts: [Cut], answers: [Size?]) -> Bool {
+fn is_consistent(all: [Reading], cuts: [Cut], answers: [Answer?]) -> Bool {
   1 <= all.size <= 3
     and cuts.size - 1 == answers.size
     and cuts.all(cut => cut.size == all.size)
-    and answers.all(answer => answer is not some(reader) or reader < all.size)
     and every reader in 0..all.size {
       cuts[0][reader] == 0
         and cuts[answers.size][reader] == all[reader].words.size
@@ -25,10 +24,29 @@ fn is_consistent(all: [Reading], cuts: [Cut], answers: [Size?]) -> Bool {
           cuts[at][reader] <= cuts[at + 1][reader] <= all[reader].words.size
         }
     }
+    and every at, given in answers {
+      given is not some(answer) or fits(answer, all, cuts[at], cuts[at + 1])
+    }
+}
+
+// Whether the clerk could give this answer about the stretch between two cuts.
+fn fits(answer: Answer, all: [Reading], start: Cut, end: Cut) -> Bool {
+  match answer {
+    :chosen(reader) => reader < all.size
+    :typed(typed) => typed.words.all(word => may_be_typed(word.reader, word.at, all, start, end))
+    :set_aside => all.size == 1 or not stretches.is_agreed(stretches.versions(all, start, end))
+  }
+}
+
+// A word with a digit has to be in the stretch, since one wrong key could pick up another number.
+pub fn may_be_typed(reader: Size, at: Size, all: [Reading], start: Cut, end: Cut) -> Bool {
+  reader < all.size
+    and at < all[reader].words.size
+    and (start[reader] <= at < end[reader] or not numbers.has_digit(all[reader].words[at].text))
 }
 
 // Returns none if the parts don't fit together.
-pub fn Page.of(all: [Reading], cuts: [Cut], answers: [Size?]) -> Page? {
+pub fn Page.of(all: [Reading], cuts: [Cut], answers: [Answer?]) -> Page? {
   if not is_consistent(all, cuts, answers) { return none }
   Page { readings: all, cuts, answers }
 }
@@ -66,54 +84,64 @@ pub fn Page.doubt(self, stretch: Size) -> Doubt? {
   vote.doubt(@versions(stretch)) else @answers[stretch].map(_ => Doubt.asked_before)
 }
 
+pub fn Page.is_set_aside(self, stretch: Size) -> Bool { @answers[stretch] is some(:set_aside) }
+
 spec fn disputes_a_number(versions: [List<Word>]) -> Bool {
   vote.has_number(versions) and not vote.is_unanimous(versions)
 }
 
-// The stretches that still need the clerk.
+// The stretches that still need the clerk, including those that are set aside.
 pub fn Page.open_doubts(self) -> List<Size> {
   claim every stretch in 0..@stretch_count() {
-    if @answers[stretch] is none and disputes_a_number(@versions(stretch)) { result.has(stretch) }
+    if not settles(@answers[stretch]) and disputes_a_number(@versions(stretch)) {
+      result.has(stretch)
+    }
   }
 
   claim every stretch in 0..@stretch_count() {
-    if @answers[stretch] is none and @doubt(stretch) is not none { result.has(stretch) }
+    if not settles(@answers[stretch]) and @doubt(stretch) is not none { result.has(stretch) }
+  }
+
+  claim every stretch, answer in @answers {
+    if answer is some(:set_aside) { result.has(stretch) }
   }
 
   claim every stretch in result {
     stretch < @stretch_count()
-      and @answers[stretch] is none
+      and not settles(@answers[stretch])
       and (@readings.size == 1 or not vote.is_unanimous(@versions(stretch)))
   }
 
   var open = List<Size>()
   for stretch, answer in @answers {
-    if answer is none and @doubt(stretch) is not none { open.push(stretch) }
+    if not settles(answer) and @doubt(stretch) is not none { open.push(stretch) }
   }
 
   open
 }
 
-// The reader whose version goes in the transcription.
+// The reader whose version goes in the transcription, unless the clerk has typed one.
 pub fn Page.chosen(self, stretch: Size) -> Size {
   require stretch < @stretch_count()
-  claim if @answers[stretch] is some(reader) { result == reader }
+  claim if @answers[stretch] is some(:chosen(reader)) { result == reader }
 
-  @answers[stretch] else vote.best(@versions(stretch))
+  if @answers[stretch] is some(:chosen(reader)) { reader } else { vote.best(@versions(stretch)) }
 }
 
-pub fn Page.answer(edit self, stretch: Size, reader: Size) {
-  require stretch < @stretch_count() and reader < @readings.size
-  claim @answers == (old @answers).with_item_at(stretch, reader)
+pub fn Page.word(self, typed: TypedWord) -> read Word { @readings[typed.reader].words[typed.at] }
+
+pub fn Page.answer(edit self, stretch: Size, answer: Answer) {
+  require stretch < @stretch_count() and fits(answer, @readings, @cuts[stretch], @cuts[stretch + 1])
+  claim @answers == (old @answers).with_item_at(stretch, answer)
   claim @readings == old @readings and @cuts == old @cuts
 
-  @answers[stretch] = reader
+  @answers[stretch] = answer
 }
 
 // The harm to rule out: a number that some reader saw is changed or dropped, and nobody is asked.
 pub proof fn no_number_changes_unasked(page: Page, stretch: Size, reader: Size) {
   require stretch < page.stretch_count() and reader < page.readings.size
-  require page.answers[stretch] is none and not page.open_doubts().has(stretch)
+  require not settles(page.answers[stretch]) and not page.open_doubts().has(stretch)
   require any word in page.versions(stretch)[reader] {
     word.is_number
       or numbers.has_digit(word.text)
@@ -128,10 +156,23 @@ pub proof fn no_number_changes_unasked(page: Page, stretch: Size, reader: Size) 
   }
 }
 
+// Nor may the clerk's typing bring in a number from elsewhere on the page.
+pub proof fn typed_digits_were_read_there(page: Page, stretch: Size) {
+  require stretch < page.stretch_count()
+
+  claim if page.answers[stretch] is some(:typed(typed)) {
+    every word in typed.words {
+      if numbers.has_digit(page.word(word).text) {
+        page.versions(stretch)[word.reader].has(page.word(word))
+      }
+    }
+  }
+}
+
 // Nor may anything go in, or be left out, on one reader's word alone.
 pub proof fn nothing_is_settled_alone(page: Page, stretch: Size) {
   require stretch < page.stretch_count()
-  require page.answers[stretch] is none and not page.open_doubts().has(stretch)
+  require not settles(page.answers[stretch]) and not page.open_doubts().has(stretch)
 
   spec versions = page.versions(stretch)
   spec used = versions[page.chosen(stretch)]

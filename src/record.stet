@@ -1,6 +1,7 @@
 // What's kept about a page between runs.
 import json { Json }
 import unicode
+import ./answers { Answer }
 import ./page { Page }
 import ./readings { Reading, Written }
 
@@ -20,12 +21,17 @@ data Saved {
   scan_sha256: Text,
   readings: List<SavedReading>,
   cuts: List<List<Size>>,
+  // While every answer is a chosen reader, they're saved in the form that the last release opens.
   answers: List<Size?>,
+  // Otherwise they're all here. `answers` is then empty, so no earlier release will write over
+  // them.
+  full_answers: List<Answer?>?,
 }
 
 Saved is Json { is_saved = true }
 
 pub fn Record.encode(self) -> Text {
+  has_only_choices = @page.answers.all(answer => answer is none | some(:chosen(_)))
   json.encode(Saved {
     scan_sha256: @scan_sha256,
     readings: @page.readings.map(each => SavedReading {
@@ -35,8 +41,13 @@ pub fn Record.encode(self) -> Text {
       closes_gaps: each.closes_gaps,
     }),
     cuts: @page.cuts,
-    answers: @page.answers,
+    answers: if has_only_choices { @page.answers.map(answer => choice(answer)) } else { [] },
+    full_answers: if has_only_choices { none } else { @page.answers },
   })
+}
+
+fn choice(answer: Answer?) -> Size? {
+  if answer is some(:chosen(reader)) { reader } else { none }
 }
 
 // Returns none if it's damaged.
@@ -44,7 +55,9 @@ pub fn Record.decode(bytes: [u8]) -> Record? {
   saved = json.decode_saved<Saved>(bytes) catch _ { return none }
   var all = List<Reading>()
   for each in saved.readings { all.push(try each.restored()) }
-  Record { scan_sha256: saved.scan_sha256, page: try Page.of(all, saved.cuts, saved.answers) }
+  given =
+    saved.full_answers else saved.answers.map(each => each.map(reader => Answer.chosen(reader)))
+  Record { scan_sha256: saved.scan_sha256, page: try Page.of(all, saved.cuts, given) }
 }
 
 // The harm to rule out: an answer is lost, or comes back attached to other words.

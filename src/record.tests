@@ -5,7 +5,8 @@ import ./transcript
 
 test "a record reads back the same" (outputs: List<List<Token>>) {
   var page = Page.combine(generated_readings(outputs)) else return
-  page.answer(0, page.readings.size - 1)
+  page.answer(0, :chosen(page.readings.size - 1))
+  for stretch in page.open_doubts().first_items(each(0, 2)) { page.answer(stretch, :set_aside) }
   record = Record { scan_sha256: "00", page }
   expect Record.decode(record.encode()) == record
 }
@@ -77,4 +78,20 @@ test "a record is damaged if its words aren't the ones in its text" {
   )
 
   expect Record.decode(split_differently.replace(sound, damaged)) is none
+}
+
+// Its answers are a typed one, a chosen one, and one that's set aside.
+const with_typing = `{"scan_sha256":"00","readings":[{"reader":"a","text":"वडा ३ १५","words":[`
+  + `{"text":"वडा","line":0},{"text":"३","line":0},{"text":"१५","line":0}],"closes_gaps":true},`
+  + `{"reader":"b","text":"नं ८ १६","words":[`
+  + `{"text":"नं","line":0},{"text":"८","line":0},{"text":"१६","line":0}],"closes_gaps":true}],`
+  + `"cuts":[[0,0],[1,1],[2,2],[3,3]],"answers":[],"full_answers":[{"typed":{"words":[`
+  + `{"reader":0,"at":0,"breaks_before":0},{"reader":1,"at":0,"breaks_before":1}],`
+  + `"breaks_after":2}},{"chosen":1},"set_aside"]}`
+
+test "a record keeps every kind of answer" {
+  record = opened(with_typing)
+  expect transcript.text_of(record.page) == "वडा\nनं\n\n८ १५\n"
+  expect record.page.open_doubts() == [2] and record.page.is_set_aside(2)
+  expect record.encode() == with_typing
 }

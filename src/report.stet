@@ -3,7 +3,7 @@ import io
 import printf
 import ./page { Page }
 import ./readings { joined }
-import ./transcript { Placed, Transcript }
+import ./transcript { Placed, Transcript, Wording }
 
 const context_words = 4
 
@@ -35,16 +35,32 @@ pub fn passage(page: Page, transcript: Transcript, stretch: Size) -> Text {
   after = transcript.words[end..].first_items(context_words)
   line = if start < end { transcript.words[start].line } else { before.last()?.line else 1 }
 
-  var shown = "Line {line}: {doubt.explanation}\n"
+  status = if page.is_set_aside(stretch) { " (set aside)" } else { "" }
+  var shown = "Line {line}: {doubt.explanation}{status}\n"
   context = "{words_text(before)} [?] {words_text(after)}"
   shown.add(indented(context.trim()))
+  is_typed = page.answers[stretch] is some(:typed(_))
   for reader, version in page.versions(stretch) {
-    text = if version.is_empty() { "(nothing)" } else { joined(version) }
-    use = if reader == page.chosen(stretch) { "*" } else { " " }
-    shown.add(indented("{use}{labels[reader]}) {page.readings[reader].reader}: {text}"))
+    is_used = not is_typed and reader == page.chosen(stretch)
+    shown.add(row(is_used, labels[reader], page.readings[reader].reader, joined(version)))
+  }
+
+  if is_typed {
+    shown.add(row(true, "=", "typed", as_typed(Wording.of(page, stretch))))
   }
 
   shown
+}
+
+fn row(is_used: Bool, label: Str, source: Str, words: Str) -> Text {
+  star = if is_used { "*" } else { " " }
+  text = if words.is_empty() { "(nothing)" } else { words }
+  indented("{star}{label}) {source}: {text}")
+}
+
+fn as_typed(wording: Wording) -> Text {
+  words = wording.words.map(word => "// ".repeat(word.breaks_before) + word.text)
+  (words + List.filled(wording.breaks_after, "//")).join(" ")
 }
 
 fn words_text(words: [Placed]) -> Text { words.map(word => word.text).join(" ") }

@@ -1,3 +1,4 @@
+import ./answers { Typed, TypedWord }
 import ./helpers { Token, generated_readings, page_of }
 
 test "a passage shows its place, every reading, and which one is in use" {
@@ -52,4 +53,22 @@ test "every reader has a row in every passage" (outputs: List<List<Token>>) {
   for reading in page.readings {
     expect list.count(") {reading.reader}: ") == page.open_doubts().size
   }
+}
+
+test "a typed answer is the last row, and the only one with a star" {
+  var page = page_of(["राम", "सीता"])
+  names: List<TypedWord> = [
+    TypedWord { reader: 1, at: 0 },
+    TypedWord { reader: 0, at: 0, breaks_before: 1 },
+  ]
+  (typed, shown) = each(
+    (Typed { words: names }, "सीता // राम"),
+    (Typed { words: names[1..], breaks_after: 2 }, "// राम // //"),
+    (Typed { words: [], breaks_after: 1 }, "//"),
+    (Typed { words: [] }, "(nothing)"),
+  )
+
+  page.answer(0, :typed(typed))
+  expect passage(page, Transcript.of(page), 0)
+    .ends_with("\n   A) a: राम\n   B) b: सीता\n  *=) typed: {shown}\n")
 }

@@ -3,22 +3,24 @@ import io
 import printf
 import system
 import unicode
+import ./answers { Answer }
 import ./folder { BlankPage, Conflict, Folder }
 import ./page { Page }
 import ./report
 import ./transcript { Transcript }
 
-type Reply = choose(Size) | skip | quit
+type Reply = answer(Answer) | skip | quit
 
 // Choices are letters, so that a clerk who types the number on the page doesn't pick by accident.
 fn parse_reply(line: Str, reader_count: Size) -> Reply? {
-  claim if result is some(:choose(reader)) { reader < reader_count }
+  claim if result is some(:answer(:chosen(reader))) { reader < reader_count }
 
   typed = unicode.trim(line).upper_ascii()
   if typed == "" { return :skip }
   if typed == "Q" { return :quit }
+  if typed == "X" { return :answer(:set_aside) }
   for reader, label in report.labels.first_items(reader_count) {
-    if typed == label or typed == ["क", "ख", "ग"][reader] { return :choose(reader) }
+    if typed == label or typed == ["क", "ख", "ग"][reader] { return :answer(:chosen(reader)) }
   }
 
   none
@@ -27,17 +29,17 @@ fn parse_reply(line: Str, reader_count: Size) -> Reply? {
 fn ask(reader_count: Size) -> Reply {
   choices = report.labels.first_items(reader_count).join(", ")
   loop {
-    io.write_stdout("Which is on the page? ({choices}; Enter to skip; Q to quit) ")
+    io.write_stdout("Which is on the page? ({choices}; X to set aside; Enter to skip; Q to quit) ")
     line = io.read_stdin_line(system.no_limit) else return :quit
     if parse_reply(line.utf8_lossy(), reader_count) is some(reply) { return reply }
   }
 }
 
-fn save_answer(out: Folder, name: Str, seen: Page, stretch: Size, reader: Size) -> Page {
-  claim before io.write_stdout(_) { Folder.answer(out, name, seen, stretch, reader) returned _ }
+fn save_answer(out: Folder, name: Str, seen: Page, stretch: Size, answer: Answer) -> Page {
+  claim before io.write_stdout(_) { Folder.answer(out, name, seen, stretch, answer) returned _ }
 
-  page = out.answer(name, seen, stretch, reader)
-  io.write_stdout("Saved.\n")
+  page = out.answer(name, seen, stretch, answer)
+  io.write_stdout(if answer is :set_aside { "Set aside.\n" } else { "Saved.\n" })
   page
 }
 
@@ -48,13 +50,13 @@ fn refuse(reason: Str) {
 // Asks until a reply isn't refused. Returns false if the clerk quit.
 fn review_passage(out: Folder, name: Str, edit page: Page, stretch: Size) -> Bool {
   loop {
-    reader = match ask(page.readings.size) {
+    answer = match ask(page.readings.size) {
       :quit => return false
       :skip => return true
-      :choose(chosen) => chosen
+      :answer(given) => given
     }
 
-    page = save_answer(out, name, page, stretch, reader) catch BlankPage(_) {
+    page = save_answer(out, name, page, stretch, answer) catch BlankPage(_) {
       refuse("that would leave the page blank")
       continue
     }
@@ -95,20 +97,26 @@ fn select(names: [Text], wanted: [Text]) -> List<Text> {
 
 // Returns false if some page's record was damaged.
 pub fn run(out: Folder, pages: [Text], asks_again: Bool) -> Bool {
-  var is_asking = true, is_sound = true, left = 0
+  var is_asking = true, is_sound = true, left = 0, set_aside = 0
   for name in select(out.names(), pages) {
     {
       if is_asking { is_asking = review_page(out, name, asks_again) }
-      if out.load(name) is some(record) { left += record.page.open_doubts().size }
+      if out.load(name) is some(record) {
+        open = record.page.open_doubts()
+        left += open.size
+        set_aside += open.count(stretch => record.page.is_set_aside(stretch))
+      }
     } catch Conflict(conflict) {
       report.problem(name, conflict.message)
       is_sound = false
     }
   }
 
-  io.write_stdout("\n{report.passage_count(left)} left\n")
+  of_those = if set_aside > 0 { ", {set_aside.with_commas()} set aside" } else { "" }
+  io.write_stdout("\n{report.passage_count(left)} left{of_those}\n")
   is_sound
 }
 
-expect parse_reply(each("b", " B ", "ख"), 2) == :choose(1)
+expect parse_reply(each("b", " B ", "ख"), 2) == :answer(:chosen(1))
+expect parse_reply(each("x", " X "), 2) == :answer(:set_aside)
 expect parse_reply(each("c", "1", "१", "ab"), 2) is none

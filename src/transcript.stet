@@ -1,4 +1,5 @@
 // The combined transcription of a page.
+import ./answers { Breaks, breaks }
 import ./letters
 import ./page { Page }
 import ./readings { printed_words }
@@ -17,12 +18,50 @@ spec fn was_read(page: Page, text: Text) -> Bool {
   }
 }
 
-// The words of the chosen versions of the first `count` stretches.
+// The words that are typed or chosen for the first `count` stretches.
 spec fn chosen_words(page: Page, count: Int) -> [Text] {
   if not 0 < count <= page.stretch_count() { return [] }
-  reader = page.chosen(count - 1)
-  version = page.readings[reader].words[page.cuts[count - 1][reader]..page.cuts[count][reader]]
-  chosen_words(page, count - 1) + version.map(word => word.text)
+  chosen_words(page, count - 1) + words_for(page, count - 1)
+}
+
+spec fn words_for(page: Page, stretch: Size) -> [Text] {
+  if page.answers[stretch] is some(:typed(typed)) {
+    return typed.words.map(word => page.readings[word.reader].words[word.at].text)
+  }
+
+  reader = page.chosen(stretch)
+  version = page.readings[reader].words[page.cuts[stretch][reader]..page.cuts[stretch + 1][reader]]
+  version.map(word => word.text)
+}
+
+// What the text has for one stretch. It only has breaks at its ends if the clerk typed them.
+pub data Wording { words: List<Spaced>, breaks_after: Breaks }
+
+pub data Spaced { breaks_before: Breaks, text: Text }
+
+pub fn Wording.of(page: Page, stretch: Size) -> Wording {
+  require stretch < page.stretch_count()
+  claim every word in result.words { was_read(page, word.text) }
+  claim result.words.map(word => word.text) == words_for(page, stretch)
+
+  if page.answers[stretch] is some(:typed(typed)) {
+    return Wording {
+      words: typed.words.map(word => Spaced {
+        breaks_before: word.breaks_before,
+        text: page.word(word).text,
+      }),
+      breaks_after: typed.breaks_after,
+    }
+  }
+
+  version = page.versions(stretch)[page.chosen(stretch)]
+  Wording {
+    words: List.filled_by(version.size, at => Spaced {
+      breaks_before: if at > 0 { breaks(version[at].line - version[at - 1].line) } else { 0 },
+      text: version[at].text,
+    }),
+    breaks_after: 0,
+  }
 }
 
 pub fn Transcript.of(page: Page) -> Transcript {
@@ -31,32 +70,36 @@ pub fn Transcript.of(page: Page) -> Transcript {
 
   var words = List<Placed>(), starts: List<Size> = [0], line = 1
   var previous: Size? = none
+  var typed_breaks = 0  // Those that the clerk has put after the last word.
   for stretch in 0..page.stretch_count() {
     invariant words.map(word => word.text) == chosen_words(page, stretch)
 
-    version = page.versions(stretch)[page.chosen(stretch)]
-    for at, word in version {
+    wording = Wording.of(page, stretch)
+    for at, word in wording.words {
       invariant words.map(each => each.text)
-        == chosen_words(page, stretch) + version[..at].map(each => each.text)
+        == chosen_words(page, stretch) + wording.words[..at].map(each => each.text)
 
       if at > 0 {
-        line += breaks(version[at - 1].line, word.line)
+        line += word.breaks_before
       } else if previous is some(earlier) {
-        line += breaks_between(page, earlier, stretch)
+        typed = max(typed_breaks, word.breaks_before)
+        line += if typed > 0 { typed } else { breaks_between(page, earlier, stretch) }
       }
 
       words.push(Placed { text: word.text, line })
     }
 
-    if not version.is_empty() { previous = stretch }
+    if not wording.words.is_empty() {
+      previous = stretch
+      typed_breaks = 0
+    }
+
+    typed_breaks = max(typed_breaks, wording.breaks_after)
     starts.push(words.size)
   }
 
   Transcript { words, starts }
 }
-
-// Several blank lines become one.
-fn breaks(from_line: Int, to_line: Int) -> Int { min(to_line - from_line, 2) }
 
 // A reader that missed the first word of a line seems to break it in the wrong place. So this goes
 // by a reader that has words in both stretches, and the fewest in between.
@@ -71,7 +114,7 @@ fn breaks_between(page: Page, earlier: Size, later: Size) -> Int {
 
   reader = witnesses.min_by(each => cuts[later][each] - cuts[earlier + 1][each]) else return 1
   words = page.readings[reader].words
-  breaks(words[cuts[earlier + 1][reader] - 1].line, words[cuts[later][reader]].line)
+  breaks(words[cuts[later][reader]].line - words[cuts[earlier + 1][reader] - 1].line)
 }
 
 // Whether all that stands between the spaces of `text` was printed by one of the page's readers,
@@ -85,7 +128,7 @@ pub spec fn has_only_printed_words(page: Page, text: [u8]) -> Bool {
   }
 }
 
-// Whether `text` is the chosen version of each stretch, in order, apart from its spacing.
+// Whether `text` is the typed or chosen version of each stretch, in order, apart from its spacing.
 pub spec fn has_chosen_words(page: Page, text: [u8]) -> Bool {
   text.word_list() == chosen_words(page, page.stretch_count()).flat_map(word => word.word_list())
 }

@@ -54,7 +54,7 @@ test "every word comes from a reader, whatever the clerk answers" (
 ) {
   var page = Page.combine(generated_readings(outputs)) else return
   for at, stretch in page.open_doubts().first_items(answers.size) {
-    page.answer(stretch, Int(answers[at]) % page.readings.size)
+    page.answer(stretch, :chosen(Int(answers[at]) % page.readings.size))
   }
 
   for word in Transcript.of(page).text().words() {
@@ -193,7 +193,7 @@ test "wherever the marks stray and whatever the clerk answers, each letter keeps
   texts = gaps.map(gap => "य{gap[0].text}\u{094b} सूचन{gap[1].text}ा ज{gap[2].text}ार{gap[3].text}ी")
   var page = page_of(texts.map(text => text[..]))
   for at, stretch in page.open_doubts().first_items(answers.size) {
-    page.answer(stretch, Int(answers[at]) % 3)
+    page.answer(stretch, :chosen(Int(answers[at]) % 3))
   }
 
   shown = text_of(page).words().map(word => word.chars.filter(c => c is '\u{900}'..='\u{97f}'))
