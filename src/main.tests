@@ -10,6 +10,9 @@ with scenarios
 
 const read_page = "read -o out -r a=a -r b=b -r c=c scans/p.png"
 
+const prompt =
+  "Which is on the page? (A, B, C; = to type; X to set aside; Enter to skip; Q to quit) "
+
 fn prints(text: Str) -> Script { Script { steps: [:read_to_end, :sleep(1s), :stdout(text)] } }
 
 fn crashes() -> Script { Script { steps: [:stdout("सूचना")], code: 139 } }
@@ -141,7 +144,7 @@ test "a vowel sign is written with its letter, even if two readers part them" {
           *A) a: ५
            B) b: ६
            C) c: ५
-        Which is on the page? (A, B, C; X to set aside; Enter to skip; Q to quit) Saved.
+        {prompt}Saved.
 
         0 doubtful passages left
 
@@ -222,14 +225,14 @@ test "a sign that a line break parts from its digits is asked about, and a speck
            A) a: %
           *B) b: (nothing)
            C) c: (nothing)
-        Which is on the page? (A, B, C; X to set aside; Enter to skip; Q to quit)\u{20}
+        {prompt}
         p.png
         Line 2: the readers disagree about a number
           १० लाग्ने बाँकी रकम [?] ५०० हो वडा ७
            A) a: -
           *B) b: (nothing)
            C) c: (nothing)
-        Which is on the page? (A, B, C; X to set aside; Enter to skip; Q to quit)\u{20}
+        {prompt}
         2 doubtful passages left
 
         """,
@@ -344,7 +347,7 @@ test "the clerk's answers go into the text, and off the list" {
           *A) a: ३
            B) b: ३
            C) c: ८
-        Which is on the page? (A, B, C; X to set aside; Enter to skip; Q to quit) Which is on the page? (A, B, C; X to set aside; Enter to skip; Q to quit) Saved.
+        {prompt}{prompt}Saved.
 
         p.png
         Line 1: the readers disagree about a number
@@ -352,7 +355,7 @@ test "the clerk's answers go into the text, and off the list" {
            A) a: १५
           *B) b: १६
            C) c: १६
-        Which is on the page? (A, B, C; X to set aside; Enter to skip; Q to quit)\u{20}
+        {prompt}
         1 doubtful passage left
 
         """,
@@ -463,10 +466,11 @@ test "an answer isn't lost to a run that's reading the same page at that moment"
     _ = run_command(read_page)
 
     set_readers(["वडा ३", "वडा ८", "वडा ३"].map(output => Script { steps: [:stdout(output)] }))
+    input = each("b\nb\n", "= ८\n= ८\n")
     var is_saved = false
     simulate(only: [], () => {
       other_run = start_command(read_page)
-      is_saved = run_command("review out", input: "b\nb\n").stdout.contains("Saved.")
+      is_saved = run_command("review out", input: input).stdout.contains("Saved.")
       _ = other_run.wait_for_exit(1m)
     })
 
@@ -481,7 +485,7 @@ test "a clerk who is too late doesn't overwrite another's answer" {
     slow = start_command("review out", has_terminal: true)
     scenarios.wait(1s)
     _ = run_command("review out", input: "c\na\n")
-    slow.type_text(each("a\n", "x\n"))
+    slow.type_text(each("a\n", "x\n", "= ३\n"))
     expect slow.wait_for_exit(1m) == 0 and slow.terminal_output().contains("Not saved")
     expect text() == "वडा ८ मा १५ दिन\n"
   })
@@ -489,9 +493,10 @@ test "a clerk who is too late doesn't overwrite another's answer" {
 
 test "an answer that's reported as saved survives whatever fails" {
   with_read_page(() => {
+    input = each("c\na\n", "= ८\n= १५\n")
     var saved = 0
     simulate(() => {
-      saved = run_command("review out", input: "c\na\n").stdout.count("Saved.")
+      saved = run_command("review out", input: input).stdout.count("Saved.")
     })
 
     scenarios.power_loss()
@@ -573,5 +578,171 @@ test "a passage that's reported as set aside stays so whatever fails" {
       expect after.stdout == "\n1 doubtful passage left, 1 set aside\n"
       expect text() == "वडा ३ मा १५ दिन\n"
     }
+  })
+}
+
+test "the clerk types what no reader got right, sets the rest aside, and comes back" {
+  with_tool(() => {
+    set_readers([
+      prints(
+        "मालपोत कार्यालय गोरखा\nकित्ता ४५२ र कित्ता ४५३ का धनीले\nयस कार्यालव समक्ष आई\nसमयमा सम्मर्क राखी आफ्नो\nनिवेदम दिनुहोला\n"
+      ),
+      prints(
+        "मालपोत कार्यालय गोरखा\nकित्ता ४५२ र कित्ता ४५८ का धनीले\nयस कार्वालय समक्ष आई\nसमयमासम्पर्क राखी आफ्नो\nनिबेदन दिनुहोला\n"
+      ),
+      prints(
+        "मालपोत कार्यालय गोरखा\nकित्ता ४५२ र कित्ता ४५३ का धनीले\nयस फार्यालय समक्ष आई\nसमवमा सम्पर्क राखी आफ्नो\nनिवेवन दिनुहोला\n"
+      ),
+    ])
+
+    expect run_command(read_page)
+      == CommandResult { stdout: "scans/p.png: 4 doubtful passages, read by a, b, c\n" }
+    replies = "= ४५२\n= ४५८\n= कार्यालय\n= समय मा सम्पर्क\n=समयमा  सम्पर्क\n= निवेदन\nx\n"
+    expect run_command("review out", input: replies) == CommandResult {
+      stdout: """
+
+        p.png
+        Line 2: the readers disagree about a number
+          कित्ता ४५२ र कित्ता [?] का धनीले यस कार्यालव
+          *A) a: ४५३
+           B) b: ४५८
+           C) c: ४५३
+        {prompt}Not saved: no reader has ४५२ in this passage.
+        {prompt}Saved.
+
+        p.png
+        Line 3: no reading has a majority
+          ४५८ का धनीले यस [?] समक्ष आई समयमा सम्मर्क
+          *A) a: कार्यालव
+           B) b: कार्वालय
+           C) c: फार्यालय
+        {prompt}Saved.
+
+        p.png
+        Line 4: no reading has a majority
+          यस कार्यालय समक्ष आई [?] राखी आफ्नो निवेदम दिनुहोला
+          *A) a: समयमा सम्मर्क
+           B) b: समयमासम्पर्क
+           C) c: समवमा सम्पर्क
+        {prompt}Not saved: no reader has समय on this page.
+        {prompt}Saved.
+
+        p.png
+        Line 5: no reading has a majority
+          समयमा सम्पर्क राखी आफ्नो [?] दिनुहोला
+          *A) a: निवेदम
+           B) b: निबेदन
+           C) c: निवेवन
+        {prompt}Not saved: no reader has निवेदन on this page.
+        {prompt}Set aside.
+
+        1 doubtful passage left, 1 set aside
+
+        """,
+    }
+
+    expect text()
+      == "मालपोत कार्यालय गोरखा\nकित्ता ४५२ र कित्ता ४५८ का धनीले\n"
+        + "यस कार्यालय समक्ष आई\nसमयमा सम्पर्क राखी आफ्नो\nनिवेदम दिनुहोला\n"
+
+    set_readers([
+      prints("जग्गाधनीको नाम\nराम प्रसाद मगर\nरीता कुमारी मगर\nप्रमुख जिल्ला अधिकारी\n"),
+      prints("जग्गाधनीको नाम\nसीता मगर\nरीता कुमारी मगर\nप्रमुख जिल्ला अधिकारी\n"),
+      prints("जग्गाधनीको नाम\nराम प्रसाद मगर\nसीता मगर\nप्रमुख जिल्ला अधिकारी\n"),
+    ])
+
+    expect run_command(read_page.replace("p.png", "q.png"))
+      == CommandResult { stdout: "scans/q.png: 1 doubtful passage, read by a, b, c\n" }
+    names = "= सीता मगर गोरखा\n= राम प्रसाद मगर // सीता मगर // रीता कुमारी मगर\n"
+    expect run_command("review out", input: names) == CommandResult {
+      stdout: """
+
+        q.png
+        Line 2: no reading has a majority
+          जग्गाधनीको नाम [?] प्रमुख जिल्ला अधिकारी
+          *A) a: राम प्रसाद मगर रीता कुमारी मगर
+           B) b: सीता मगर रीता कुमारी मगर
+           C) c: राम प्रसाद मगर सीता मगर
+        {prompt}Not saved: no reader has गोरखा on this page.
+        {prompt}Saved.
+
+        1 doubtful passage left, 1 set aside
+
+        """,
+    }
+
+    expect read_file("out/text/q.png.txt")
+      == "जग्गाधनीको नाम\nराम प्रसाद मगर\nसीता मगर\nरीता कुमारी मगर\nप्रमुख जिल्ला अधिकारी\n"
+    expect read_file("out/doubts/q.png.txt") == "0 doubtful passages, read by a, b, c\n"
+    expect run_command("review --again --page q.png out", input: "\n") == CommandResult {
+      stdout: """
+
+        q.png
+        Line 2: no reading has a majority
+          जग्गाधनीको नाम [?] प्रमुख जिल्ला अधिकारी
+           A) a: राम प्रसाद मगर रीता कुमारी मगर
+           B) b: सीता मगर रीता कुमारी मगर
+           C) c: राम प्रसाद मगर सीता मगर
+          *=) typed: राम प्रसाद मगर // सीता मगर // रीता कुमारी मगर
+        {prompt}
+        0 doubtful passages left
+
+        """,
+    }
+  })
+}
+
+test "typing can't blank a page, and a typed word gets its reader's joiner" {
+  with_tool(() => {
+    set_readers([prints("गर्\u{200d}यो\n"), prints("गयो\n"), prints("गर्मो\n")])
+    expect run_command(read_page)
+      == CommandResult { stdout: "scans/p.png: 1 doubtful passage, read by a, b, c\n" }
+    expect run_command("review out", input: "=\n= गर्यो\n") == CommandResult {
+      stdout: """
+
+        p.png
+        Line 1: no reading has a majority
+          [?]
+          *A) a: गर्\u{200d}यो
+           B) b: गयो
+           C) c: गर्मो
+        {prompt}Not saved: that would leave the page blank.
+        {prompt}Saved.
+
+        0 doubtful passages left
+
+        """,
+    }
+
+    expect text() == "गर्\u{200d}यो\n"
+  })
+}
+
+test "a refused word changes nothing, and can't control the terminal" {
+  with_read_page(() => {
+    _ = run_command("review out", input: "= ८ मा\n")
+    before = page_files()
+    refused = run_command("review out --again", input: "= ३ \u{1b}c\n")
+    expect refused.stdout.contains("Not saved: no reader has \u{fffd}c on this page.\n")
+    expect page_files() == before
+  })
+}
+
+test "a typed answer keeps a page that lacks a vote from being read again" {
+  with_tool(() => {
+    set_readers([prints("वडा ३"), crashes(), crashes()])
+    _ = run_command(read_page)
+    expect run_command("review out", input: "= ३ वडा\n").stdout.contains("(A; = to type; X to")
+    expect run_command(read_page).exit_code == 0 and Exec.calls.size == 3 and text() == "३ वडा\n"
+  })
+}
+
+test "a word that an earlier release saved with a gap can be typed as it's shown" {
+  with_tool(() => {
+    old_readers: List<(Str, List<Str>)> = [("a", ["सूचन ा", "३"]), ("b", ["सुचना", "८"])]
+    save_old_page(old_readers, "[[0,0],[1,1],[2,2]]", "[null,1]", "सूचन ा ८\n")
+    expect run_command("review out", input: "= सुचना सूचन ा\n").stderr == ""
+    expect text() == "सुचना सूचन ा ८\n"
+    expect run_command("review out").stdout == "\n0 doubtful passages left\n"
   })
 }

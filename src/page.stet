@@ -33,13 +33,14 @@ fn is_consistent(all: [Reading], cuts: [Cut], answers: [Answer?]) -> Bool {
 fn fits(answer: Answer, all: [Reading], start: Cut, end: Cut) -> Bool {
   match answer {
     :chosen(reader) => reader < all.size
-    :typed(typed) => typed.words.all(word => may_be_typed(word.reader, word.at, all, start, end))
+    :typed(typed) => typed.words.all(word => may_be_typed(word, all, start, end))
     :set_aside => all.size == 1 or not stretches.is_agreed(stretches.versions(all, start, end))
   }
 }
 
 // A word with a digit has to be in the stretch, since one wrong key could pick up another number.
-pub fn may_be_typed(reader: Size, at: Size, all: [Reading], start: Cut, end: Cut) -> Bool {
+fn may_be_typed(word: TypedWord, all: [Reading], start: Cut, end: Cut) -> Bool {
+  TypedWord { reader, at, .. } = word
   reader < all.size
     and at < all[reader].words.size
     and (start[reader] <= at < end[reader] or not numbers.has_digit(all[reader].words[at].text))
@@ -126,6 +127,10 @@ pub fn Page.chosen(self, stretch: Size) -> Size {
   claim if @answers[stretch] is some(:chosen(reader)) { result == reader }
 
   if @answers[stretch] is some(:chosen(reader)) { reader } else { vote.best(@versions(stretch)) }
+}
+
+pub fn Page.may_type(self, stretch: Size, word: TypedWord) -> Bool {
+  may_be_typed(word, @readings, @cuts[stretch], @cuts[stretch + 1])
 }
 
 pub fn Page.word(self, typed: TypedWord) -> read Word { @readings[typed.reader].words[typed.at] }

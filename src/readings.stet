@@ -190,7 +190,7 @@ fn lines(text: Str) -> List<Str> { text.trim_prefix("\u{feff}").lines() }
 
 // Readers sometimes put a space or a line break before a vowel sign. The sign stays in its letter's
 // word, so that no vote can keep one and drop the other.
-fn split(text: Str) -> List<Written> {
+pub fn split(text: Str) -> List<Written> {
   claim every at in 1..result.size { not letters.is_led_by_mark(result[at].text) }
 
   var words = List<Written>(), line = 0

@@ -4,6 +4,7 @@ import printf
 import ./page { Page }
 import ./readings { joined }
 import ./transcript { Placed, Transcript, Wording }
+import ./typing { line_break }
 
 const context_words = 4
 
@@ -59,8 +60,8 @@ fn row(is_used: Bool, label: Str, source: Str, words: Str) -> Text {
 }
 
 fn as_typed(wording: Wording) -> Text {
-  words = wording.words.map(word => "// ".repeat(word.breaks_before) + word.text)
-  (words + List.filled(wording.breaks_after, "//")).join(" ")
+  words = wording.words.map(word => "{line_break} ".repeat(word.breaks_before) + word.text)
+  (words + List.filled(wording.breaks_after, copy line_break)).join(" ")
 }
 
 fn words_text(words: [Placed]) -> Text { words.map(word => word.text).join(" ") }

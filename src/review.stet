@@ -8,13 +8,15 @@ import ./folder { BlankPage, Conflict, Folder }
 import ./page { Page }
 import ./report
 import ./transcript { Transcript }
+import ./typing { UnreadWord }
 
-type Reply = answer(Answer) | skip | quit
+type Reply = answer(Answer) | passage(Text) | skip | quit
 
 // Choices are letters, so that a clerk who types the number on the page doesn't pick by accident.
 fn parse_reply(line: Str, reader_count: Size) -> Reply? {
   claim if result is some(:answer(:chosen(reader))) { reader < reader_count }
 
+  if unicode.trim(line).strip_prefix("=") is some(passage) { return :passage(passage) }
   typed = unicode.trim(line).upper_ascii()
   if typed == "" { return :skip }
   if typed == "Q" { return :quit }
@@ -26,10 +28,12 @@ fn parse_reply(line: Str, reader_count: Size) -> Reply? {
   none
 }
 
+const other_replies = "= to type; X to set aside; Enter to skip; Q to quit"
+
 fn ask(reader_count: Size) -> Reply {
   choices = report.labels.first_items(reader_count).join(", ")
   loop {
-    io.write_stdout("Which is on the page? ({choices}; X to set aside; Enter to skip; Q to quit) ")
+    io.write_stdout("Which is on the page? ({choices}; {other_replies}) ")
     line = io.read_stdin_line(system.no_limit) else return :quit
     if parse_reply(line.utf8_lossy(), reader_count) is some(reply) { return reply }
   }
@@ -54,6 +58,10 @@ fn review_passage(out: Folder, name: Str, edit page: Page, stretch: Size) -> Boo
       :quit => return false
       :skip => return true
       :answer(given) => given
+      :passage(text) => Answer.typed(typing.parse(page, stretch, text)) catch UnreadWord(word) {
+        refuse(word.message())
+        continue
+      }
     }
 
     page = save_answer(out, name, page, stretch, answer) catch BlankPage(_) {
@@ -119,4 +127,5 @@ pub fn run(out: Folder, pages: [Text], asks_again: Bool) -> Bool {
 
 expect parse_reply(each("b", " B ", "ख"), 2) == :answer(:chosen(1))
 expect parse_reply(each("x", " X "), 2) == :answer(:set_aside)
+expect parse_reply(each("=q", " =q "), 2) == :passage("q")
 expect parse_reply(each("c", "1", "१", "ab"), 2) is none

@@ -1,0 +1,68 @@
+// Finds the readers' words for a passage that the clerk has typed.
+import unicode
+import ./answers { Typed, TypedWord, breaks }
+import ./letters
+import ./numbers
+import ./page { Page }
+import ./readings
+
+pub const line_break = "//"
+
+pub data UnreadWord { text: Text }
+
+pub fn UnreadWord.message(self) -> Text {
+  place = if numbers.has_digit(@text) { "in this passage" } else { "on this page" }
+  "no reader has {@text} {place}"
+}
+
+// Takes what follows the =. Fails with the first word that can't be used.
+pub fn parse(page: Page, stretch: Size, passage: Str) -> Typed {
+  require stretch < page.stretch_count()
+
+  pieces = unicode.words(passage)
+  written =
+    readings.split(pieces.map(piece => if piece == line_break { "\n" } else { piece }).join(" "))
+  vocabulary = Vocabulary.of(page, stretch)
+  var words = List<TypedWord>(), line = 0
+  for word in written {
+    // A page from an earlier release may only have the word with its gaps.
+    text = letters.close_gaps(word.text)
+    found = vocabulary.find(text) else vocabulary.find(word.text) else fail UnreadWord { text }
+    words.push(TypedWord { ..found, breaks_before: breaks(word.line - line) })
+    line = word.line
+  }
+
+  end = pieces.find_last_where(piece => piece != line_break).map(at => at + 1) else 0
+  Typed { words, breaks_after: breaks(pieces.size - end) }
+}
+
+// The words that may be typed in one stretch, each at its first place in the first reading that has
+// it.
+type Vocabulary { by_key: Map<Text, TypedWord>, by_loose_key: Map<Text, TypedWord> }
+
+fn Vocabulary.of(page: Page, stretch: Size) -> Vocabulary {
+  require stretch < page.stretch_count()
+
+  var by_key = Map<Text, TypedWord>(), by_loose_key = Map<Text, TypedWord>()
+  for reader, reading in page.readings {
+    for at, word in reading.words {
+      place = TypedWord { reader, at }
+      if by_key.has(word.key) or not page.may_type(stretch, place) { continue }
+      by_key[word.key] = place
+      loose = loose_key(word.key)
+      if not by_loose_key.has(loose) { by_loose_key[loose] = place }
+    }
+  }
+
+  Vocabulary { by_key, by_loose_key }
+}
+
+fn Vocabulary.find(self, text: Str) -> TypedWord? {
+  key = unicode.nfc(text)
+  @by_key.get(key) else @by_loose_key.get(loose_key(key))
+}
+
+// The joiners can't be seen, so the clerk can't tell whether to type them.
+fn loose_key(key: Str) -> Text {
+  unicode.nfc(key.replace("\u{200c}", "").replace("\u{200d}", ""))
+}
