@@ -51,7 +51,7 @@ def damaged(lines):
     return out
 
 
-def combine(name, readings):
+def combine(name, readings, exit_code=0):
     """Returns the words of the result, and the number of doubts."""
     open(name, "w").close()
     command = [os.environ["PROGRAM"], "read", "-o", "out", name]
@@ -59,12 +59,12 @@ def combine(name, readings):
         with open(f"{name}.{reader}", "w", encoding="utf-8") as file:
             file.write(text)
         command += ["-r", f"{reader}=cat {name}.{reader}"]
-    summary = subprocess.run(command, check=True, stdout=subprocess.PIPE, text=True,
-                             timeout=TIME_LIMIT).stdout
+    run = subprocess.run(command, stdout=subprocess.PIPE, text=True, timeout=TIME_LIMIT)
+    assert run.returncode == exit_code, f"{name} exited with {run.returncode}"
     with open(f"out/text/{name}.txt", encoding="utf-8") as file:
         words = file.read().split()
     assert set(words) <= set(" ".join(readings).split()), f"{name} has a word that nobody read"
-    return words, int(summary.split()[1].replace(",", ""))
+    return words, int(run.stdout.split()[1].replace(",", ""))
 
 
 def count_errors(words, truth):
@@ -111,6 +111,23 @@ long_page = [[word() for _ in range(10)] for _ in range(int(sys.argv[1]) if sys.
 start = time.monotonic()
 combine("long", [damaged(long_page) for _ in range(3)])
 print(f"long: {time.monotonic() - start:.1f} s")
+
+
+def review(name, replies):
+    command = [os.environ["PROGRAM"], "review", "--page", name, "out"]
+    return subprocess.run(command, input=replies, check=True, stdout=subprocess.PIPE,
+                          encoding="utf-8", timeout=TIME_LIMIT).stdout
+
+
+shown = review("long", f"= {VOCABULARY[0]}\nx\n")
+assert shown.count("Saved.") == 1 and shown.endswith("left, 1 set aside\n")
+
+# Only one reader could read this page, so it's one passage. It's all typed, from its end backward.
+distinct = [f"क{number}" for number in range(len(long_page) * 18)]
+combine("retyped", [" ".join(distinct), "", ""], exit_code=1)
+review("retyped", "= " + " // ".join(reversed(distinct)) + "\n")
+with open("out/text/retyped.txt", encoding="utf-8") as file:
+    assert file.read().splitlines() == distinct[::-1]
 
 # A list of similar names, each missed by one reader, so that no line is agreed by all.
 names = [(" ".join(rng.choices(VOCABULARY[:6], k=3)), rng.randrange(3)) for _ in long_page * 3]
