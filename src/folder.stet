@@ -153,8 +153,10 @@ pub fn Folder.answer(self, name: Str, seen: Page, stretch: Size, answer: Answer)
     fail Conflict.changed
   }
 
-  // This goes by the record and not by `seen`, since another clerk may have emptied the rest.
+  // allow(slow-guard): it only goes through the words of this one passage.
   record.page.answer(stretch, answer)
+
+  // This goes by the record and not by `seen`, since another clerk may have emptied the rest.
   if readings.is_blank(transcript.text_of(record.page)) { fail BlankPage {} }
   @save(name, record)
   record.page

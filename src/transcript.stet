@@ -54,7 +54,8 @@ pub fn Wording.of(page: Page, stretch: Size) -> Wording {
     }
   }
 
-  version = page.versions(stretch)[page.chosen(stretch)]
+  reader = page.chosen(stretch)
+  version = page.readings[reader].words[page.cuts[stretch][reader]..page.cuts[stretch + 1][reader]]
   Wording {
     words: List.filled_by(version.size, at => Spaced {
       breaks_before: if at > 0 { breaks(version[at].line - version[at - 1].line) } else { 0 },
