@@ -38,16 +38,18 @@ pub type Reading {
     word.text == if @closes_gaps { letters.close_gaps(word.printed) } else { word.printed }
   }
   // Only a danda that comes next on its line keeps छ from being a number.
-  claim every at, word in @words {
-    word.is_before_danda
-      == (@words.get(at + 1) is some(next)
-        and next.line == word.line
-        and next.text.starts_with("।"))
-  }
+  claim knows_dandas(@words)
   // A run of signs that's next to digits is part of their number, whichever lines they're on.
   claim every digits in 0..@words.size {
     every sign in 0..@words.size { keeps_sign(@words, digits, sign) }
   }
+
+spec fn knows_dandas(words: [Word]) -> Bool {
+  every at, word in words {
+    word.is_before_danda
+      == (words.get(at + 1) is some(next) and next.line == word.line and next.text.starts_with("।"))
+  }
+}
 
 spec fn keeps_sign(words: [Word], digits: Int, sign: Int) -> Bool {
   is_run = every at, word in words {
@@ -137,6 +139,15 @@ pub fn Reading.renewed(self) -> Reading {
 }
 
 fn words_from(written: [Written], closes_gaps: Bool) -> List<Word> {
+  claim every word in result {
+    word.text == if closes_gaps { letters.close_gaps(word.printed) } else { word.printed }
+  }
+
+  claim knows_dandas(result)
+  claim every digits in 0..result.size {
+    every sign in 0..result.size { keeps_sign(result, digits, sign) }
+  }
+
   used = written.map(word => {
     Written {
       text: if closes_gaps { letters.close_gaps(word.text) } else { word.text },
@@ -254,17 +265,50 @@ fn beside_digits(words: [Written], has_digits: [Bool]) -> List<Bool> {
 // punctuation, signs belong to a number even across a line break.
 fn signs_of_digits(words: [Written], has_digits: [Bool]) -> List<Bool> {
   require has_digits.size == words.size
+  claim result.size == words.size
+  claim every digits in 0..words.size {
+    every sign in 0..words.size {
+      if has_digits[digits] and is_run_of_signs(words, digits, sign) { result[sign] }
+    }
+  }
 
   var found = copy has_digits
   for at in 1..words.size {
+    invariant every digits in 0..words.size {
+      every sign in digits..words.size {
+        if has_digits[digits]
+            and (sign == digits or sign < at)
+            and is_run_of_signs(words, digits, sign) {
+          found[sign]
+        }
+      }
+    }
+
     if found[at - 1] and is_sign(words[at].text) { found[at] = true }
   }
 
   for at in reverse 1..words.size {
+    invariant every digits in 0..words.size {
+      every sign in 0..words.size {
+        if has_digits[digits]
+            and sign >= min(digits, at - 1)
+            and is_run_of_signs(words, digits, sign) {
+          found[sign]
+        }
+      }
+    }
+
     if found[at] and is_sign(words[at - 1].text) { found[at - 1] = true }
   }
 
   found
+}
+
+// Whether there are only signs after the word at `from`, up to `to`, in either direction.
+spec fn is_run_of_signs(words: [Written], from: Int, to: Int) -> Bool {
+  every at, word in words {
+    if from < at <= to or to <= at < from { is_sign(word.text) }
+  }
 }
 
 fn is_sign(word: Str) -> Bool { numbers.has_sign(word) and not has_letter(word) }

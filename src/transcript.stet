@@ -21,18 +21,18 @@ spec fn was_read(page: Page, text: Text) -> Bool {
 // The words that are typed or chosen for the first `count` stretches.
 spec fn chosen_words(page: Page, count: Int) -> [Text] {
   if not 0 < count <= page.stretch_count() { return [] }
-  chosen_words(page, count - 1) + words_for(page, count - 1)
-}
-
-spec fn words_for(page: Page, stretch: Size) -> [Text] {
-  if page.answers[stretch] is some(:typed(typed)) {
-    return typed.words.map(word => page.readings[word.reader].words[word.at].text)
+  earlier = chosen_words(page, count - 1)
+  if page.answers[count - 1] is some(:typed(typed)) {
+    return earlier + typed.words.map(word => page.readings[word.reader].words[word.at].text)
   }
 
-  reader = page.chosen(stretch)
-  version = page.readings[reader].words[page.cuts[stretch][reader]..page.cuts[stretch + 1][reader]]
-  version.map(word => word.text)
+  reader = known_choice(page, count - 1) else return []
+  version = page.readings[reader].words[page.cuts[count - 1][reader]..page.cuts[count][reader]]
+  earlier + version.map(word => word.text)
 }
+
+// The prover can't tell that the vote returns, and takes a call that doesn't as none.
+fn known_choice(page: Page, stretch: Size) -> Size? { page.chosen(stretch) }
 
 // What the text has for one stretch. It only has breaks at its ends if the clerk typed them.
 pub data Wording { words: List<Spaced>, breaks_after: Breaks }
@@ -42,7 +42,8 @@ pub data Spaced { breaks_before: Breaks, text: Text }
 pub fn Wording.of(page: Page, stretch: Size) -> Wording {
   require stretch < page.stretch_count()
   claim every word in result.words { was_read(page, word.text) }
-  claim result.words.map(word => word.text) == words_for(page, stretch)
+  claim chosen_words(page, stretch) + result.words.map(word => word.text)
+    == chosen_words(page, stretch + 1)
 
   if page.answers[stretch] is some(:typed(typed)) {
     return Wording {

@@ -18,6 +18,9 @@ pub fn UnreadWord.message(self) -> Text {
 // Takes what follows the =. Fails with the first word that can't be used.
 pub fn parse(page: Page, stretch: Size, passage: Str) -> Typed {
   require stretch < page.stretch_count()
+  claim if succeeds {
+    every word in result.words { page.may_type(stretch, word) }
+  }
 
   pieces = unicode.words(passage)
   written =
@@ -25,6 +28,8 @@ pub fn parse(page: Page, stretch: Size, passage: Str) -> Typed {
   vocabulary = Vocabulary.of(page, stretch)
   var words = List<TypedWord>(), line = 0
   for word in written {
+    invariant every earlier in words { page.may_type(stretch, earlier) }
+
     // A page from an earlier release may only have the word with its gaps.
     text = letters.close_gaps(word.text)
     found = vocabulary.find(text) else vocabulary.find(word.text) else fail UnreadWord { text }
@@ -40,12 +45,22 @@ pub fn parse(page: Page, stretch: Size, passage: Str) -> Typed {
 // it.
 type Vocabulary { by_key: Map<Text, TypedWord>, by_loose_key: Map<Text, TypedWord> }
 
+spec fn may_type_all(page: Page, stretch: Size, places: Map<Text, TypedWord>) -> Bool {
+  every _, place in places { page.may_type(stretch, place) }
+}
+
 fn Vocabulary.of(page: Page, stretch: Size) -> Vocabulary {
   require stretch < page.stretch_count()
+  claim may_type_all(page, stretch, result.by_key)
+    and may_type_all(page, stretch, result.by_loose_key)
 
   var by_key = Map<Text, TypedWord>(), by_loose_key = Map<Text, TypedWord>()
   for reader, reading in page.readings {
+    invariant may_type_all(page, stretch, by_key) and may_type_all(page, stretch, by_loose_key)
+
     for at, word in reading.words {
+      invariant may_type_all(page, stretch, by_key) and may_type_all(page, stretch, by_loose_key)
+
       place = TypedWord { reader, at }
       if by_key.has(word.key) or not page.may_type(stretch, place) { continue }
       by_key[word.key] = place
