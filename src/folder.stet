@@ -93,8 +93,9 @@ fn may_replace(earlier: Page, page: Page) -> Bool {
 // Saves a page that has just been read, unless the one that's there should stay. Returns the one
 // that's kept.
 pub fn Folder.add(self, name: Str, record: Record) -> Page {
-  claim before Folder.save(_, saved_name, _) {
+  claim before Folder.save(_, saved_name, _, withdraws) {
     saved_name == name
+      and not withdraws
       and last Folder.load(self, name) returned found
       and if found is some(earlier) {
         every answer in earlier.page.answers { not settles(answer) }
@@ -102,13 +103,13 @@ pub fn Folder.add(self, name: Str, record: Record) -> Page {
   }
 
   // What was set aside is only asked afresh if the readings have changed.
-  claim before Folder.save(_, _, saved) {
+  claim before Folder.save(_, _, saved, _) {
     last Folder.load(self, name) returned found
       and if found is some(earlier) { earlier.page.readings != saved.page.readings }
   }
 
   // No reader's numbers are forgotten because it failed, or wasn't called, on a later try.
-  claim before Folder.save(_, _, saved) {
+  claim before Folder.save(_, _, saved, _) {
     last Folder.load(self, name) returned found
       and if found is some(earlier) {
         every reading in earlier.page.readings { reading.is_covered_by(saved.page.readings) }
@@ -121,7 +122,7 @@ pub fn Folder.add(self, name: Str, record: Record) -> Page {
     return earlier
   }
 
-  @save(name, record)
+  @save(name, record, withdraws: false)
   record.page
 }
 
@@ -132,7 +133,7 @@ pub fn Folder.answer(self, name: Str, seen: Page, stretch: Size, answer: Answer)
 
   // It saves the record that it found with this one answer changed, and never overwrites an answer
   // that the clerk hasn't seen.
-  claim before Folder.save(_, saved_name, saved) {
+  claim before Folder.save(_, saved_name, saved, withdraws) {
     saved_name == name
       and last Folder.load(self, name) returned some(found)
       and found.page.readings == seen.readings
@@ -141,9 +142,10 @@ pub fn Folder.answer(self, name: Str, seen: Page, stretch: Size, answer: Answer)
       and saved.page.readings == found.page.readings
       and saved.page.cuts == found.page.cuts
       and saved.page.answers == found.page.answers.with_item_at(stretch, answer)
+      and withdraws == (answer is :set_aside and settles(found.page.answers[stretch]))
   }
 
-  claim before Folder.save(_, _, saved) { not readings.is_blank(transcript.text_of(saved.page)) }
+  claim before Folder.save(_, _, saved, _) { not readings.is_blank(transcript.text_of(saved.page)) }
   claim if fails BlankPage { Folder.save never called }
 
   _lock = @lock()
@@ -158,23 +160,34 @@ pub fn Folder.answer(self, name: Str, seen: Page, stretch: Size, answer: Answer)
 
   // This goes by the record and not by `seen`, since another clerk may have emptied the rest.
   if readings.is_blank(transcript.text_of(record.page)) { fail BlankPage {} }
-  @save(name, record)
+  @save(name, record, withdraws: settles(seen.answers[stretch]) and not settles(answer))
   record.page
 }
 
 // After a crash partway through, the old record stands and the work is done again. The text goes
-// first, so that an old text is never left beside a list that says it has no doubts.
-fn Folder.save(self, name: Str, record: Record) {
+// first, so that an old text is never left beside a list that says it has no doubts. But if an
+// answer is withdrawn the text goes last, so that it keeps the answer until the passage is in doubt
+// again.
+fn Folder.save(self, name: Str, record: Record, withdraws: Bool) {
+  claim if succeeds { Folder.save_text(self, name, record.page) returned _ }
   claim if succeeds { Folder.save_record(self, name, record) returned _ }
-  claim before Folder.save_doubts(_, _, _) { Folder.save_text(self, name, record.page) returned _ }
+  claim before Folder.save_doubts(_, _, _) {
+    withdraws or Folder.save_text(self, name, record.page) returned _
+  }
+
+  claim before Folder.save_text(_, _, _) {
+    if withdraws { Folder.save_record(self, name, record) returned _ }
+  }
+
   claim before Folder.save_record(_, _, _) {
     Folder.save_doubts(self, name, record.page) returned _
   }
 
   @keep_hand_edits(name, record.page)
-  @save_text(name, record.page)
+  if not withdraws { @save_text(name, record.page) }
   @save_doubts(name, record.page)
   @save_record(name, record)
+  if withdraws { @save_text(name, record.page) }
 }
 
 fn Folder.save_text(self, name: Str, page: Page) {

@@ -574,6 +574,10 @@ test "a passage that's reported as set aside stays so whatever fails" {
     scenarios.power_loss()
     after = run_command("review out")
     expect after.exit_code == 0
+
+    // Until the passage is in doubt again, the text has to keep its answer.
+    is_listed = read_file("out/doubts/p.png.txt")?.contains("(set aside)") == true
+    expect text() == "वडा ८ मा १५ दिन\n" or (is_listed and after.stdout.contains("1 set aside"))
     if is_told {
       expect after.stdout == "\n1 doubtful passage left, 1 set aside\n"
       expect text() == "वडा ३ मा १५ दिन\n"
