@@ -34,7 +34,17 @@ The star marks the reading that's in the text for now. To go through the list:
     three-readings review typed
 
 Answer with A, B or C (or क, ख or ग). Each answer is saved at once, and updates the text and the
-list. `--again` also asks about the passages that have been answered.
+list. If no reading is right, there are two other replies:
+- `=` types the passage as it should read, as in `= राम मगर // सीता मगर`. `//` is a line break, and `=`
+  alone means that nothing is there. Each word has to be a whole word that some reader found on that
+  page, and one with a digit has to be from that passage. The invisible joiners needn't be typed.
+- `X` sets aside a passage whose right word no reader gave. The text has the vote's version, and the
+  passage stays on the list and in the count, but `review` stops asking about it.
+
+A reply that would leave the page with no letter or digit is refused.
+
+`--again` also asks about the passages that have been answered or set aside. `--page NAME`, which can
+be repeated, asks about and counts only those pages. A page's name is its scan's file name.
 
 `read` takes any number of scans, and skips those that are finished, so run it again after an
 interruption. `--jobs` reads several pages at once. A reader that takes over `--timeout` (10
@@ -45,19 +55,26 @@ The exit code is 1 if some page couldn't be read, or lacks a vote because a read
 damaged record. It's 2 for a mistake in the command line or a folder that can't be used, and 101 if
 `read` couldn't print its summary. Doubts aren't errors.
 
-An earlier release takes this one's records for damaged, so upgrade everyone who shares a folder.
+Upgrade everyone who shares a folder. The last release takes a record for damaged if it has a typed
+answer or a passage that's set aside, and older ones take any of today's for damaged. They say to
+remove it, which would lose its answers.
 
 ## How sure it is
 **Proved:**
-- *Words.* Each text that's written to text/ has the chosen version of every stretch, in order, and
-  all that stands between its spaces was printed by one of that page's readers, or is such a word
-  with its gaps closed (`सूचन ा` becomes `सूचना`). Closing changes nothing but spaces. Which gaps
-  close, finding the spaces in a reader's output, and where the text's lines break, are only tested.
+- *Words.* Each text that's written to text/ has the typed or chosen version of every stretch, in
+  order, and all that stands between its spaces was printed by one of that page's readers, or is
+  such a word with its gaps closed (`सूचन ा` becomes `सूचना`). Closing changes nothing but spaces.
+  Which gaps close, finding the spaces in a reader's output, and where the text's lines break, are
+  only tested.
+- *Typing.* A typed word with a digit was read in that very passage. That the words which are found
+  are the ones that the clerk typed, and that a refused word changes nothing, are only tested.
+- *Setting aside.* A passage that's set aside is an open doubt, and a saved page is only replaced by
+  one with different readings.
 - *Numbers.* If a reader has a number in a stretch, then either the version that's used has the same
   words as that reader's, or the stretch is an open doubt until the clerk answers. Any word with a
   digit, 0 to 9 or ० to ९, is a number. So is any that's found to have another digit or a number
-  word in it, and any next to digits, even on another line, that's found to have a sign (%, +, -, −
-  or a currency's) and no letters. But finding those is only tested.
+  word in it, and each in a run of signs next to digits, even across lines. A sign is a word that's
+  found to have %, +, -, − or a currency's sign, and no letters. But finding those is only tested.
 - *Agreement.* Two words agree just when Unicode holds them to be the same spelling (canonically
   equivalent). That Unicode's tables never make two different digits equivalent is only tested. A
   stretch is only settled without the clerk if two readers agree on the version that's used, and one
@@ -69,14 +86,18 @@ An earlier release takes this one's records for damaged, so upgrade everyone who
 - *Reading again.* A saved page is only replaced if each of its readers has a reading in the new one,
   or had the same numbers as one that has. That the two tries' readings are put together is only
   tested.
-- *Answers.* The record is written and synced before the clerk is told that an answer is saved. An
-  answer changes no other in the record that was found, and a record that's found with an answer
-  isn't replaced by a new reading. If a record from this release opens, it has the answers that it
-  was saved with, on the same words. That it does open is only tested.
+- *Answers.* The record is written and synced before the clerk is told that an answer is saved, or
+  that a passage is set aside. An answer changes no other in the record that was found, and a record
+  that's found with a typed or chosen answer isn't replaced by a new reading. If a record from this
+  release opens, it has the answers that it was saved with, on the same words. That it does open is
+  only tested.
+- *Blank pages.* Nothing is saved for a reply that would leave the text blank. What counts as blank
+  is only tested.
 
 **Checked on every call,** which the proofs rely on: that a reading's words add up to its reader's
-output, and that the stretches cover every reading from end to end. A record that fails either check
-counts as damaged, and a new page that did would stop the program.
+output, that the stretches cover every reading from end to end, and that each answer is one that its
+stretch allows. A record that fails any of these counts as damaged, and a new page or answer that did
+would stop the program.
 
 **Only tested,** besides what's named above:
 - That other punctuation beside digits, on their line, is part of the number, that a word or a mark
