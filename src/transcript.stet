@@ -140,7 +140,17 @@ pub fn text_of(page: Page) -> Text {
   claim has_chosen_words(page, result)
   claim has_only_printed_words(page, result)
 
-  Transcript.of(page).text()
+  transcript = Transcript.of(page)
+  prove every word in transcript.words { has_only_printed_words(page, word.text) } by {
+    read_words_were_printed(page, word.text)
+  }
+
+  transcript.text()
+}
+
+proof fn read_words_were_printed(page: Page, text: Text) {
+  require was_read(page, text)
+  claim has_only_printed_words(page, text)
 }
 
 fn Transcript.text(self) -> Text {
