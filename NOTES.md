@@ -1,7 +1,8 @@
 # Notes
 
 ## Open questions
-None.
+- Should `review --again` pass over the passages that an `all` has just answered in that same review?
+  For now it shows them when it comes to them, as it does any other answer.
 
 ## Rules that must always hold
 1. Every word in a transcription was read on that page by at least one reader. Closing a gap before
@@ -20,6 +21,8 @@ None.
 7. On a newly read page, a line that two readers have word for word is never overruled in both
    without a question, unless a line that all agree on stands between them.
 8. A passage that's set aside is never counted as settled.
+9. Apart from the passage that's shown, `all` never changes one that has been answered or set aside.
+10. The count that `all` prints is of the passages whose reply has been saved.
 
 ## Other rules
 - Two readers outvote one on anything but a number. But if two have nothing where the third has
@@ -42,6 +45,14 @@ None.
   counted as in a reader's output.
 - Setting aside withdraws any earlier answer, and is saved as safely as an answer. The passage is then
   doubtful even if today's rules wouldn't ask about it.
+- `all` holds each passage to the rules for a reply of its own, so typed words have to have been read
+  on that passage's page, and are written as they were there. A passage that can't take the reply
+  stays waiting, with no message, and isn't counted. If the reply would leave a page blank, that
+  page's last such passage stays waiting, or all of them if that isn't enough.
+- `all` reaches the pages that are in the folder when the reply is given, even those that were read
+  since the review began. It passes over a damaged record. If a file can't be read or written, it
+  prints the count so far, and the review stops with that error.
+- Any run of spaces or tabs will do after `all`.
 - `review --page` takes its pages in the folder's order, and each only once.
 - If only one reader could read a page, the whole page is one doubt.
 - Output with no letter or digit counts as nothing, so a page that really is blank is reported as
