@@ -9,7 +9,7 @@ import ./folder { Folder }
 import ./readers
 import ./readings
 import ./report
-import ./review
+import ./review { Review }
 
 // Each of these that saves a file claims which one, so save_text's claims cover every text.
 claim never uses files except [
@@ -88,7 +88,13 @@ fn main() -> u8 {
   match action {
     :read(scans, options) => read(scans, options)
     :review(out, options) => {
-      if review.run(Folder.existing(out.path()), options.pages, options.again) { 0 } else { 1 }
+      work = Review {
+        out: Folder.existing(out.path()),
+        wanted: options.pages,
+        asks_again: options.again,
+      }
+
+      if work.run() { 0 } else { 1 }
     }
   } catch e {
     match e {

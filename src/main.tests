@@ -491,6 +491,19 @@ test "a clerk who is too late doesn't overwrite another's answer" {
   })
 }
 
+test "what's left is counted at the end, even on a page that the clerk has gone past" {
+  with_read_page(() => {
+    _ = run_command("{read_page} scans/q.png")
+    slow = start_command("review out", has_terminal: true)
+    slow.type_text("\n\n")
+    scenarios.wait(1s)
+    _ = run_command("review --page p.png out", input: "c\nx\n")
+    slow.type_text("q\n")
+    expect slow.wait_for_exit(1m) == 0
+    expect slow.terminal_output().contains("3 doubtful passages left, 1 set aside")
+  })
+}
+
 test "an answer that's reported as saved survives whatever fails" {
   with_read_page(() => {
     input = each("c\na\n", "= ८\n= १५\n")

@@ -10,6 +10,9 @@ import ./report
 import ./transcript { Transcript }
 import ./typing { UnreadWord }
 
+// With none wanted, it's about all of the folder's pages.
+pub data Review { out: Folder, wanted: List<Text>, asks_again: Bool }
+
 type Reply = answer(Answer) | passage(Text) | skip | quit
 
 // Choices are letters, so that a clerk who types the number on the page doesn't pick by accident.
@@ -52,7 +55,7 @@ fn refuse(reason: Str) {
 }
 
 // Asks until a reply isn't refused. Returns false if the clerk quit.
-fn review_passage(out: Folder, name: Str, edit page: Page, stretch: Size) -> Bool {
+fn Review.ask_about_passage(self, name: Str, edit page: Page, stretch: Size) -> Bool {
   loop {
     answer = match ask(page.readings.size) {
       :quit => return false
@@ -64,7 +67,7 @@ fn review_passage(out: Folder, name: Str, edit page: Page, stretch: Size) -> Boo
       }
     }
 
-    page = save_answer(out, name, page, stretch, answer) catch BlankPage(_) {
+    page = save_answer(@out, name, page, stretch, answer) catch BlankPage(_) {
       refuse("that would leave the page blank")
       continue
     }
@@ -74,16 +77,16 @@ fn review_passage(out: Folder, name: Str, edit page: Page, stretch: Size) -> Boo
 }
 
 // Returns false if the clerk quit.
-fn review_page(out: Folder, name: Str, asks_again: Bool) -> Bool {
-  var page = (out.load(name) else return true).page
+fn Review.ask_about_page(self, name: Str) -> Bool {
+  var page = (@out.load(name) else return true).page
   var stretch = 0
   while stretch < page.stretch_count() {
-    if page.doubt(stretch) is not none and (asks_again or page.answers[stretch] is none) {
+    if page.doubt(stretch) is not none and (@asks_again or page.answers[stretch] is none) {
       passage = report.passage(page, Transcript.of(page), stretch)
       io.write_stdout("\n{printf.replace_control_chars(name)}\n{passage}")
-      goes_on = review_passage(out, name, edit page, stretch) catch Conflict.changed {
+      goes_on = @ask_about_passage(name, edit page, stretch) catch Conflict.changed {
         refuse(Conflict.changed.message)
-        return review_page(out, name, asks_again)
+        return @ask_about_page(name)
       }
 
       if not goes_on { return false }
@@ -97,32 +100,45 @@ fn review_page(out: Folder, name: Str, asks_again: Bool) -> Bool {
 
 pub data UnknownPage { name: Text }
 
-// With none wanted, it's all of the folder's pages.
-fn select(names: [Text], wanted: [Text]) -> List<Text> {
-  if wanted.first_where(name => not names.has(name)) is some(name) { fail UnknownPage { name } }
-  names.filter(name => wanted.is_empty() or wanted.has(name))
+fn Review.names(self) -> List<Text> {
+  @out.names().filter(name => @wanted.is_empty() or @wanted.has(name))
 }
 
 // Returns false if some page's record was damaged.
-pub fn run(out: Folder, pages: [Text], asks_again: Bool) -> Bool {
-  var is_asking = true, is_sound = true, left = 0, set_aside = 0
-  for name in select(out.names(), pages) {
-    {
-      if is_asking { is_asking = review_page(out, name, asks_again) }
-      if out.load(name) is some(record) {
-        open = record.page.open_doubts()
-        left += open.size
-        set_aside += open.count(stretch => record.page.is_set_aside(stretch))
-      }
-    } catch Conflict(conflict) {
+pub fn Review.run(self) -> Bool {
+  names = @names()
+  if @wanted.first_where(name => not names.has(name)) is some(name) { fail UnknownPage { name } }
+
+  var damaged = Set<Text>()
+  for name in names {
+    goes_on = @ask_about_page(name) catch Conflict(conflict) {
       report.problem(name, conflict.message)
-      is_sound = false
+      damaged.add(name)
+      continue
     }
+
+    if not goes_on { break }
+  }
+
+  // Nothing is counted until now, since a page can change after the clerk has gone past it.
+  var left = 0, set_aside = 0
+  for name in names {
+    if damaged.has(name) { continue }
+    found = @out.load(name) catch Conflict(conflict) {
+      report.problem(name, conflict.message)
+      damaged.add(name)
+      continue
+    }
+
+    page = (found else continue).page
+    open = page.open_doubts()
+    left += open.size
+    set_aside += open.count(stretch => page.is_set_aside(stretch))
   }
 
   of_those = if set_aside > 0 { ", {set_aside.with_commas()} set aside" } else { "" }
   io.write_stdout("\n{report.passage_count(left)} left{of_those}\n")
-  is_sound
+  damaged.is_empty()
 }
 
 expect parse_reply(each("b", " B ", "ख"), 2) == :answer(:chosen(1))
