@@ -4,6 +4,7 @@ import printf
 import system
 import unicode
 import ./answers { Answer }
+import ./decision { Decision }
 import ./folder { BlankPage, Conflict, Folder }
 import ./page { Page }
 import ./report
@@ -13,19 +14,19 @@ import ./typing { UnreadWord }
 // With none wanted, it's about all of the folder's pages.
 pub data Review { out: Folder, wanted: List<Text>, asks_again: Bool }
 
-type Reply = answer(Answer) | passage(Text) | skip | quit
+type Reply = one(Decision) | skip | quit
 
 // Choices are letters, so that a clerk who types the number on the page doesn't pick by accident.
 fn parse_reply(line: Str, reader_count: Size) -> Reply? {
-  claim if result is some(:answer(:chosen(reader))) { reader < reader_count }
+  claim if result is some(:one(:chosen(reader))) { reader < reader_count }
 
-  if unicode.trim(line).strip_prefix("=") is some(passage) { return :passage(passage) }
+  if unicode.trim(line).strip_prefix("=") is some(passage) { return :one(:typed(passage)) }
   typed = unicode.trim(line).upper_ascii()
   if typed == "" { return :skip }
   if typed == "Q" { return :quit }
-  if typed == "X" { return :answer(:set_aside) }
+  if typed == "X" { return :one(:set_aside) }
   for reader, label in report.labels.first_items(reader_count) {
-    if typed == label or typed == ["क", "ख", "ग"][reader] { return :answer(:chosen(reader)) }
+    if typed == label or typed == ["क", "ख", "ग"][reader] { return :one(:chosen(reader)) }
   }
 
   none
@@ -57,14 +58,15 @@ fn refuse(reason: Str) {
 // Asks until a reply isn't refused. Returns false if the clerk quit.
 fn Review.ask_about_passage(self, name: Str, edit page: Page, stretch: Size) -> Bool {
   loop {
-    answer = match ask(page.readings.size) {
+    decision = match ask(page.readings.size) {
       :quit => return false
       :skip => return true
-      :answer(given) => given
-      :passage(text) => Answer.typed(typing.parse(page, stretch, text)) catch UnreadWord(word) {
-        refuse(word.message())
-        continue
-      }
+      :one(given) => given
+    }
+
+    answer = decision.answer_for(page, stretch) catch UnreadWord(word) {
+      refuse(word.message())
+      continue
     }
 
     page = save_answer(@out, name, page, stretch, answer) catch BlankPage(_) {
@@ -141,7 +143,7 @@ pub fn Review.run(self) -> Bool {
   damaged.is_empty()
 }
 
-expect parse_reply(each("b", " B ", "ख"), 2) == :answer(:chosen(1))
-expect parse_reply(each("x", " X "), 2) == :answer(:set_aside)
-expect parse_reply(each("=q", " =q "), 2) == :passage("q")
+expect parse_reply(each("b", " B ", "ख"), 2) == :one(:chosen(1))
+expect parse_reply(each("x", " X "), 2) == :one(:set_aside)
+expect parse_reply(each("=q", " =q "), 2) == :one(:typed("q"))
 expect parse_reply(each("c", "1", "१", "ab"), 2) is none
