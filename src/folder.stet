@@ -3,7 +3,9 @@
 import codec
 import io
 import sha256
+import ./alike { Question }
 import ./answers { Answer, settles }
+import ./decision { Decision }
 import ./page { Page }
 import ./readers
 import ./readings
@@ -162,6 +164,28 @@ pub fn Folder.answer(self, name: Str, seen: Page, stretch: Size, answer: Answer)
   if readings.is_blank(transcript.text_of(record.page)) { fail BlankPage {} }
   @save(name, record, withdraws: settles(seen.answers[stretch]) and not settles(answer))
   record.page
+}
+
+// Gives the clerk's decision to this page's waiting passages that put the same question. Returns
+// how many of them it saved an answer for.
+pub fn Folder.answer_alike(self, name: Str, question: Question, decision: Decision) -> Size {
+  // Nothing that has been answered or set aside is changed.
+  claim before Folder.save(_, saved_name, saved, withdraws) {
+    saved_name == name
+      and not withdraws
+      and last Folder.load(self, name) returned some(found)
+      and saved.page.readings == found.page.readings
+      and saved.page.cuts == found.page.cuts
+      and every stretch, earlier in found.page.answers {
+        earlier is none or saved.page.answers[stretch] == earlier
+      }
+  }
+
+  _lock = @lock()
+  record = @load(name) else return 0
+  answered = alike.answer(record.page, question, decision) else return 0
+  @save(name, Record { ..record, page: answered.page }, withdraws: false)
+  answered.count
 }
 
 // After a crash partway through, the old record stands and the work is done again. The text goes

@@ -24,9 +24,14 @@ claim never uses files except [
   folder.Folder.keep_hand_edits,
 ]
 
-// Every record is saved by way of add or answer, whose claims keep the clerk's answers.
+// Every record is saved by way of one of these three, whose claims keep the clerk's answers.
 claim never uses folder.Folder.save_record except [folder.Folder.save]
-claim never uses folder.Folder.save except [folder.Folder.add, folder.Folder.answer]
+
+claim never uses folder.Folder.save except [
+  folder.Folder.add,
+  folder.Folder.answer,
+  folder.Folder.answer_alike,
+]
 
 // Output only gets a vote by way of judge, whose claims refuse a reader that failed.
 claim never uses readings.Reading.with_words except [readers.judge, folder.Folder.load]
