@@ -152,7 +152,7 @@ pub fn Folder.answer(self, name: Str, seen: Page, stretch: Size, answer: Answer)
 
   _lock = @lock()
   var record = @load(name) else fail Conflict.changed
-  is_same_page = record.page.readings == seen.readings and record.page.cuts == seen.cuts
+  is_same_page = record.page.has_same_stretches(seen)
   if not is_same_page or record.page.answers[stretch] != seen.answers[stretch] {
     fail Conflict.changed
   }

@@ -763,3 +763,159 @@ test "a word that an earlier release saved with a gap can be typed as it's shown
     expect run_command("review out").stdout == "\n0 doubtful passages left\n"
   })
 }
+
+// Reads a scan for which the readers print `outputs`, and returns the summary.
+fn read_as(name: Str, outputs: [Text]) -> Text {
+  write_file(name, name)
+  set_readers(outputs.map(output => prints(output)))
+  result = run_command(read_page.replace("scans/p.png", name))
+  expect result.exit_code == 0
+  result.stdout
+}
+
+fn text_of(name: Str) -> Text? { read_file("out/text/{name}.txt") }
+
+test "one choice answers a question on every page, and each answer can then change by itself" {
+  with_tool(() => {
+    scans = [
+      ("p", "मालपोत कार्यालय गोरखा\n"),
+      ("q", "श्री मालपोत कार्यालय\nलमजुङ\n"),
+      ("r", "मालपोत कार्यालय र मालपोत शाखा\n"),
+      ("s", "बाँकी मालपोतको सूचना\n"),
+    ]
+
+    for (name, scan) in scans {
+      outputs = ["मालपीत", "मालपोत", "भालपोत"].map(word => scan.replace("मालपोत", word))
+      doubts = if name == "r" { "2 doubtful passages" } else { "1 doubtful passage" }
+      expect read_as(name, outputs) == "{name}: {doubts}, read by a, b, c\n"
+    }
+
+    expect run_command("review out", input: "\nall\nall b\n\n") == CommandResult {
+      stdout: """
+
+        p
+        Line 1: no reading has a majority
+          [?] कार्यालय गोरखा
+          *A) a: मालपीत
+           B) b: मालपोत
+           C) c: भालपोत
+        {prompt}
+        q
+        Line 1: no reading has a majority
+          श्री [?] कार्यालय लमजुङ
+          *A) a: मालपीत
+           B) b: मालपोत
+           C) c: भालपोत
+        {prompt}{prompt}Saved: 4 passages.
+
+        s
+        Line 1: no reading has a majority
+          बाँकी [?] सूचना
+          *A) a: मालपीतको
+           B) b: मालपोतको
+           C) c: भालपोतको
+        {prompt}
+        1 doubtful passage left
+
+        """,
+    }
+
+    for (name, scan) in scans[..3] {
+      expect text_of(name) == scan
+      expect read_file("out/doubts/{name}.txt") == "0 doubtful passages, read by a, b, c\n"
+    }
+
+    expect run_command("review --again out", input: "ALL C\nall q\nq\n") == CommandResult {
+      stdout: """
+
+        p
+        Line 1: no reading has a majority
+          [?] कार्यालय गोरखा
+           A) a: मालपीत
+          *B) b: मालपोत
+           C) c: भालपोत
+        {prompt}Saved: 1 passage.
+
+        q
+        Line 1: no reading has a majority
+          श्री [?] कार्यालय लमजुङ
+           A) a: मालपीत
+          *B) b: मालपोत
+           C) c: भालपोत
+        {prompt}{prompt}
+        1 doubtful passage left
+
+        """,
+    }
+
+    expect text_of("p") == "भालपोत कार्यालय गोरखा\n"
+    for (name, scan) in scans[1..3] { expect text_of(name) == scan }
+  })
+}
+
+test "one reply sets a question aside on the named pages, and another types it on the rest" {
+  with_tool(() => {
+    scans = [
+      ("p", "मालपोत कार्यालय\nमालपोत तिर्ने सूचना\n"),
+      ("q", "मालपोत कार्यालय\nमालपोत अधिकृत\n"),
+      ("r", "मालपोत कार्यालय\nबाँकी मालपोत तिर्नुहोला\n"),
+      ("s", "श्री मालपोत कार्यालय\nयस वर्षको मालपोत\n"),
+    ]
+
+    for (name, scan) in scans {
+      (start, some(rest)) = scan.cut_text("मालपोत") else panic("each scan has the word")
+      outputs = ["मालपीत", "मालषोत", "भालपोत"].map(word => "{start}{word}{rest}")
+      expect read_as(name, outputs) == "{name}: 1 doubtful passage, read by a, b, c\n"
+    }
+
+    expect run_command("review --page p --page q out", input: "all x\n") == CommandResult {
+      stdout: """
+
+        p
+        Line 1: no reading has a majority
+          [?] कार्यालय मालपोत तिर्ने सूचना
+          *A) a: मालपीत
+           B) b: मालषोत
+           C) c: भालपोत
+        {prompt}Set aside: 2 passages.
+
+        2 doubtful passages left, 2 set aside
+
+        """,
+    }
+
+    expect run_command("review out", input: "all = मालपोट\nसबै = मालपोत\n") == CommandResult {
+      stdout: """
+
+        r
+        Line 1: no reading has a majority
+          [?] कार्यालय बाँकी मालपोत तिर्नुहोला
+          *A) a: मालपीत
+           B) b: मालषोत
+           C) c: भालपोत
+        {prompt}Not saved: no reader has मालपोट on this page.
+        {prompt}Saved: 2 passages.
+
+        2 doubtful passages left, 2 set aside
+
+        """,
+    }
+
+    for (name, scan) in scans[2..] { expect text_of(name) == scan }
+    expect run_command("review --again --page s out", input: "\n") == CommandResult {
+      stdout: """
+
+        s
+        Line 1: no reading has a majority
+          श्री [?] कार्यालय यस वर्षको मालपोत
+           A) a: मालपीत
+           B) b: मालषोत
+           C) c: भालपोत
+          *=) typed: मालपोत
+        {prompt}
+        0 doubtful passages left
+
+        """,
+    }
+  })
+}

@@ -67,6 +67,10 @@ pub fn Page.combine(all: [Reading]) -> Page? {
 
 pub fn Page.stretch_count(self) -> Size { @answers.size }
 
+pub fn Page.has_same_stretches(self, other: Page) -> Bool {
+  @readings == other.readings and @cuts == other.cuts
+}
+
 pub fn Page.versions(self, stretch: Size) -> List<List<Word>> {
   require stretch < @stretch_count()
   claim result.size == @readings.size

@@ -3,6 +3,7 @@ import io
 import printf
 import system
 import unicode
+import ./alike { Question }
 import ./answers { Answer }
 import ./decision { Decision }
 import ./folder { BlankPage, Conflict, Folder }
@@ -14,19 +15,29 @@ import ./typing { UnreadWord }
 // With none wanted, it's about all of the folder's pages.
 pub data Review { out: Folder, wanted: List<Text>, asks_again: Bool }
 
-type Reply = one(Decision) | skip | quit
+type Reply = one(Decision) | all(Decision) | skip | quit
+
+fn parse_reply(line: Str, reader_count: Size) -> Reply? {
+  claim if result is some(:one(:chosen(reader)) | :all(:chosen(reader))) { reader < reader_count }
+
+  typed = unicode.trim(line)
+  if typed == "" { return :skip }
+  if typed.upper_ascii() == "Q" { return :quit }
+  (first, rest) = unicode.split_prefix_where(typed, c => not c.is_space())
+  if first.upper_ascii() is "ALL" | "सबै" {
+    return :all(try parse_decision(unicode.trim(rest), reader_count))
+  }
+
+  :one(try parse_decision(typed, reader_count))
+}
 
 // Choices are letters, so that a clerk who types the number on the page doesn't pick by accident.
-fn parse_reply(line: Str, reader_count: Size) -> Reply? {
-  claim if result is some(:one(:chosen(reader))) { reader < reader_count }
-
-  if unicode.trim(line).strip_prefix("=") is some(passage) { return :one(:typed(passage)) }
-  typed = unicode.trim(line).upper_ascii()
-  if typed == "" { return :skip }
-  if typed == "Q" { return :quit }
-  if typed == "X" { return :one(:set_aside) }
+fn parse_decision(typed: Str, reader_count: Size) -> Decision? {
+  if typed.strip_prefix("=") is some(passage) { return :typed(passage) }
+  letter = typed.upper_ascii()
+  if letter == "X" { return :set_aside }
   for reader, label in report.labels.first_items(reader_count) {
-    if typed == label or typed == ["क", "ख", "ग"][reader] { return :one(:chosen(reader)) }
+    if letter == label or letter == ["क", "ख", "ग"][reader] { return :chosen(reader) }
   }
 
   none
@@ -51,6 +62,34 @@ fn save_answer(out: Folder, name: Str, seen: Page, stretch: Size, answer: Answer
   page
 }
 
+// The passage that's shown goes first, so that nothing changes if it's refused.
+fn Review.save_for_all(self, name: Str, seen: Page, stretch: Size, decision: Decision) -> Page {
+  page = @out.answer(name, seen, stretch, decision.answer_for(seen, stretch))
+  question = Question.of(seen, stretch)
+  var count = 1
+  {
+    for other in @names() {
+      // A damaged record is reported when the review comes to it.
+      count += @out.answer_alike(other, question, decision) catch Conflict.damaged { continue }
+    }
+  } catch io.Error(cause) {
+    confirm_all(decision, count)
+    fail cause
+  }
+
+  confirm_all(decision, count)
+
+  // This page may have had more of them. If it has been read again, the next reply finds that out.
+  if @out.load(name) is some(record) and record.page.has_same_stretches(page) { return record.page }
+
+  page
+}
+
+fn confirm_all(decision: Decision, count: Int) {
+  done = if decision is :set_aside { "Set aside" } else { "Saved" }
+  io.write_stdout("{done}: {count.with_noun("passage", "passages")}.\n")
+}
+
 fn refuse(reason: Str) {
   io.write_stdout("Not saved: {printf.replace_control_chars(reason)}.\n")
 }
@@ -58,19 +97,19 @@ fn refuse(reason: Str) {
 // Asks until a reply isn't refused. Returns false if the clerk quit.
 fn Review.ask_about_passage(self, name: Str, edit page: Page, stretch: Size) -> Bool {
   loop {
-    decision = match ask(page.readings.size) {
+    page = match ask(page.readings.size) {
       :quit => return false
       :skip => return true
-      :one(given) => given
-    }
+      :one(decision) => save_answer(@out, name, page, stretch, decision.answer_for(page, stretch))
+      :all(decision) => @save_for_all(name, page, stretch, decision)
+    } catch e {
+      refuse(match e {
+        UnreadWord(word) => word.message()
+        BlankPage(_) => "that would leave the page blank"
+        Conflict(conflict) => fail conflict
+        io.Error(cause) => fail cause
+      })
 
-    answer = decision.answer_for(page, stretch) catch UnreadWord(word) {
-      refuse(word.message())
-      continue
-    }
-
-    page = save_answer(@out, name, page, stretch, answer) catch BlankPage(_) {
-      refuse("that would leave the page blank")
       continue
     }
 
@@ -147,3 +186,7 @@ expect parse_reply(each("b", " B ", "ख"), 2) == :one(:chosen(1))
 expect parse_reply(each("x", " X "), 2) == :one(:set_aside)
 expect parse_reply(each("=q", " =q "), 2) == :one(:typed("q"))
 expect parse_reply(each("c", "1", "१", "ab"), 2) is none
+expect parse_reply(each("all b", " ALL \t B ", "aLl ख", "सबै ख"), 2) == :all(:chosen(1))
+expect parse_reply(each("all x", "सबै X"), 2) == :all(:set_aside)
+expect parse_reply("all =all b", 2) == :all(:typed("all b"))
+expect parse_reply(each("all", "सबै ", "all q", "all c", "allb", "all=b", "all all b"), 2) is none
