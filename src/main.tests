@@ -919,3 +919,149 @@ test "one reply sets a question aside on the named pages, and another types it o
     }
   })
 }
+
+// The question ३/५/८ is on p once, on q twice and on r once.
+fn with_repeats(scene: fn()) {
+  with_tool(() => {
+    for (name, scan) in [("p", "वडा ३"), ("q", "३ र ३"), ("r", "वडा ३")] {
+      _ = read_as(name, [scan, scan.replace("३", "५"), scan.replace("३", "८")])
+    }
+
+    scene()
+  })
+}
+
+fn repeated_texts() -> Text { ["p", "q", "r"].filter_map(name => text_of(name)).join("") }
+
+fn repeated_files() -> List<Text?> {
+  ["p", "q", "r"]
+    .flat_map(name => ["text/{name}.txt", "doubts/{name}.txt", "records/{name}.json"])
+    .map(path => read_file("out/{path}"))
+}
+
+// Every passage, as its record has it.
+fn shown_again() -> Text {
+  run_command("review out --again", input: "\n".repeat(9)).stdout
+}
+
+// It's 0 if the clerk wasn't told a count.
+fn told_count(stdout: Str) -> Int {
+  [1, 2, 3, 4].first_where(count => stdout.contains(": {count} passage")) else 0
+}
+
+test "if all is refused for the passage that's shown, no page changes" {
+  with_repeats(() => {
+    _ = read_as("a", ["३", "५", "८"])
+    before = repeated_files()
+    (reply, reason) = each(
+      ("all = वडा", "no reader has वडा on this page"),
+      ("all =", "that would leave the page blank"),
+    )
+
+    expect run_command("review out", input: "{reply}\n").stdout
+      .ends_with("Not saved: {reason}.\n{prompt}\n5 doubtful passages left\n")
+    expect repeated_files() == before
+  })
+}
+
+test "if all comes too late for the passage that's shown, no page changes" {
+  with_repeats(() => {
+    slow = start_command("review out", has_terminal: true)
+    scenarios.wait(1s)
+    _ = run_command("review out", input: "a\n")
+    before = repeated_files()
+    slow.type_text("all c\nq\n")
+    expect slow.wait_for_exit(1m) == 0 and slow.terminal_output().contains("Not saved")
+    expect repeated_files() == before
+  })
+}
+
+test "a passage that can't take the reply isn't counted, and is asked about in its turn" {
+  with_repeats(() => {
+    (reply, count, texts) =
+      each(("all = ८ वडा", 2, "वडा ८ वडा\n३ र ३\nवडा ८ वडा\n"), ("all =", 4, "वडा\nर\nवडा\n"))
+
+    _ = read_as("s", ["३", "५", "८"])
+    shown = run_command("review out", input: "{reply}\n\n\n").stdout
+    expect told_count(shown) == count and shown.count("Line") == 6 - count
+    expect repeated_texts() == texts and text_of("s") == "३\n"
+  })
+}
+
+test "all reaches a page that was read during the review, and none that's read afterwards" {
+  with_repeats(() => {
+    slow = start_command("review out", has_terminal: true)
+    _ = read_as("during", ["३", "५", "८"])
+    slow.type_text("all c\n")
+    expect slow.wait_for_exit(1m) == 0 and slow.terminal_output().contains("Saved: 5 passages.")
+    expect text_of("during") == "८\n"
+    expect read_as("later", ["३", "५", "८"]) == "later: 1 doubtful passage, read by a, b, c\n"
+  })
+}
+
+test "all X withdraws only the answer that's shown, and --again goes on to show the rest" {
+  with_repeats(() => {
+    _ = run_command("review out", input: "c\nc\n")
+    shown = run_command("review out --again", input: "all x\n\n\n").stdout
+    expect shown.contains("Set aside: 3 passages.\n") and shown.count("(set aside)") == 2
+    expect repeated_texts() == "वडा ३\n८ र ३\nवडा ३\n"
+  })
+}
+
+test "all keeps a correction that was made by hand on another page" {
+  with_repeats(() => {
+    write_file("out/text/r.txt", "वडा ९\n")
+    message = run_command("review out", input: "all c\n").stderr
+    expect read_file(message.words().last() else "") == "वडा ९\n" and text_of("r") == "वडा ८\n"
+  })
+}
+
+test "all goes on past a damaged record, which is reported once" {
+  with_repeats(() => {
+    write_file("out/records/{each("a", "pp")}.json", "[")
+    result = run_command("review out", input: "all c\n")
+    expect result.exit_code == 1 and result.stderr.count("its record is damaged") == 1
+    expect result.stdout.ends_with("Saved: 4 passages.\n\n0 doubtful passages left\n")
+  })
+}
+
+test "if a page can't be written, all gives the count so far and the review stops" {
+  with_repeats(() => {
+    scenarios.main_host().edit_disk(disk => { disk.denied = ["out/text/r.txt"] })
+    result = run_command("review out", input: "all c\n")
+    expect result.exit_code == 2 and result.stderr.contains("r.txt")
+    expect result.stdout.ends_with("Saved: 3 passages.\n") and shown_again().count("*C)") == 3
+  })
+}
+
+test "every reply that all has counted survives whatever fails" {
+  with_repeats(() => {
+    (reply, mark) = each(("all c", "*C)"), ("all = ८", "*=)"), ("all x", "(set aside)"))
+    var told = 0
+    simulate(() => {
+      told = told_count(run_command("review out", input: "{reply}\n").stdout)
+    })
+
+    scenarios.power_loss()
+    saved = shown_again().count(mark)
+    expect saved >= told
+    if reply != "all x" { expect repeated_texts().count("८") >= saved }
+  })
+}
+
+test "two clerks who say all at once each get the passages that they were told of" {
+  with_repeats(() => {
+    var first = 0, second = 0
+    simulate(only: [], () => {
+      other = start_command("review out --page q --page r", has_terminal: true)
+      other.type_text("all b\nq\n")
+      first = told_count(run_command("review out", input: "all c\n").stdout)
+      expect other.wait_for_exit(1m) == 0
+      second = told_count(other.terminal_output())
+    })
+
+    shown = shown_again()
+    expect first + second == 4 and repeated_texts().count("८") == first
+    expect shown.count("*C)") == first and shown.count("*B)") == second
+  })
+}
