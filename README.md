@@ -43,6 +43,15 @@ list. If no reading is right, there are two other replies:
 
 A reply that would leave the page with no letter or digit is refused.
 
+To answer a repeated question once, put `all` or `सबै` and a space before the reply: `all B`,
+`all = मालपोत` or `all X`. It then also goes for every waiting passage where the same readers, in the
+same order, have the same words, and `review` says how many took it, as in `Saved: 4 passages.`
+- A passage is waiting if it's doubtful and has been neither answered nor set aside. It may have been
+  skipped, and may be on any page of the folder, or any that `--page` names.
+- One that would refuse the reply stays waiting, as when no reader has a typed word on its page.
+- Each is then an ordinary answer, which `--again` can change by itself. Nothing is remembered for
+  pages that are read later.
+
 `--again` also asks about the passages that have been answered or set aside. `--page NAME`, which can
 be repeated, asks about and counts only those pages. A page's name is its scan's file name.
 

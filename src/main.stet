@@ -38,8 +38,13 @@ claim never uses readings.Reading.with_words except [readers.judge, folder.Folde
 
 // Combines what several text recognition commands make of each scanned page.
 type Action =
-  | read(scans: Scans, ReadOptions)          // transcribe pages, and list their doubtful passages
-  | review(folder: cli.File, ReviewOptions)  // ask the clerk about those passages
+  // transcribe pages, and list their doubtful passages
+  | read(scans: Scans, ReadOptions)
+  // ask the clerk about those passages
+  // (put "all" or "सबै" before a reply, as in "all B",
+  // "all = WORDS" or "all X", to give it to every waiting
+  // passage that has the same readings)
+  | review(folder: cli.File, ReviewOptions)
 
 type Scans = List<cli.File> where it.size > 0
 
