@@ -96,11 +96,16 @@ remove it, which would lose its answers.
   or had the same numbers as one that has. That the two tries' readings are put together is only
   tested.
 - *Answers.* The record is written and synced before the clerk is told that an answer is saved, or
-  that a passage is set aside. An answer changes no other in the record that was found, and a record
-  that's found with a typed or chosen answer isn't replaced by a new reading. If a record from this
-  release opens, it has the answers that it was saved with, on the same words. That it does open is
-  only tested.
-- *Blank pages.* Nothing is saved for a reply that would leave the text blank. What counts as blank
+  that a passage is set aside. One passage's answer changes no other in the record that was found,
+  and a record that's found with a typed or chosen answer isn't replaced by a new reading. If a record
+  from this release opens, it has the answers that it was saved with, on the same words. That it does
+  open is only tested.
+- *Repeated questions.* `all` saves nothing else until the reply is saved for the passage that's
+  shown. Giving that reply to a page only changes passages that are waiting and have the same readers
+  and words, so none that has been answered or set aside. The count is one more than the replies
+  that the synced records gained that way. Which pages it goes through, that every passage which can
+  take the reply gets that very reply, and printing the count, are only tested.
+- *Blank pages.* No page is saved with a reply that would leave its text blank. What counts as blank
   is only tested.
 
 **Checked on every call,** which the proofs rely on: that a reading's words add up to its reader's

@@ -3,14 +3,18 @@ import ./answers { Answer, Typed, TypedWord }
 import ./decision { Decision }
 import ./numbers
 import ./page { Page }
-import ./readings { Word, agree }
+import ./readings { Word, agree, same_words }
 import ./transcript
 import ./typing { UnreadWord }
 
 // Each reader's words for a passage, without its place on a page.
 pub data Question { readers: List<Text>, versions: List<List<Word>> }
+  where readers.size == versions.size
 
 pub fn Question.of(page: Page, stretch: Size) -> Question {
+  claim result.readers == page.readings.map(reading => reading.reader)
+  claim result.versions == page.versions(stretch)
+
   Question {
     readers: page.readings.map(reading => reading.reader),
     versions: page.versions(stretch),
@@ -22,16 +26,62 @@ fn Question.is_like(self, other: Question) -> Bool {
     and every reader in 0..@readers.size { agree(@versions[reader], other.versions[reader]) }
 }
 
-fn waiting(page: Page, question: Question) -> List<Size> {
-  page.open_doubts().filter(stretch => {
-    page.answers[stretch] is none and question.is_like(Question.of(page, stretch))
-  })
+pub spec fn is_waiting_for(question: Question, page: Page, stretch: Size) -> Bool {
+  page.answers[stretch] is none
+    and page.doubt(stretch) is not none
+    and page.readings.size == question.readers.size
+    and every at, reading in page.readings {
+      reading.reader == question.readers[at]
+        and same_words(question.versions[at], page.versions(stretch)[at])
+    }
 }
+
+fn waiting(page: Page, question: Question) -> List<Size> {
+  claim every stretch in result {
+    stretch < page.stretch_count() and is_waiting_for(question, page, stretch)
+  }
+
+  claim every stretch in 0..page.stretch_count() {
+    if is_waiting_for(question, page, stretch) { result.has(stretch) }
+  }
+
+  claim is_rising(result)
+
+  var found = List<Size>()
+  for stretch, given in page.answers {
+    if given is not none or page.doubt(stretch) is none { continue }
+    if question.is_like(Question.of(page, stretch)) { found.push(stretch) }
+  }
+
+  found
+}
+
+spec fn is_rising(stretches: [Size]) -> Bool {
+  every later in 0..stretches.size {
+    every earlier in 0..later { stretches[earlier] < stretches[later] }
+  }
+}
+
+pub spec fn reply_count(page: Page) -> Int { page.answers.count(given => given is not none) }
 
 pub data Answered { page: Page, count: Size }
 
 // A passage stays waiting if the decision would be refused there. Returns none if they all do.
 pub fn answer(page: Page, question: Question, decision: Decision) -> Answered? {
+  claim if result is some(answered) {
+    answered.page.readings == page.readings
+      and answered.page.cuts == page.cuts
+      and every stretch, earlier in page.answers {
+        answered.page.answers[stretch] == earlier or is_waiting_for(question, page, stretch)
+      }
+  }
+
+  claim if result is some(answered) {
+    answered.count == reply_count(answered.page) - reply_count(page)
+  }
+
+  claim if result is some(answered) { not readings.is_blank(transcript.text_of(answered.page)) }
+
   stretches = waiting(page, question)
   first = try stretches.first()
   given = decision.answer_for(page, first) catch UnreadWord(_) { return none }
@@ -50,7 +100,26 @@ pub fn answer(page: Page, question: Question, decision: Decision) -> Answered? {
 
 // Takes the answer for the first of the stretches.
 fn with_answers(take page: Page, stretches: [Size], given: Answer) -> Page {
-  for stretch in stretches {
+  proved require is_rising(stretches)
+  proved require every stretch in stretches {
+    stretch < page.answers.size and page.answers[stretch] is none
+  }
+
+  claim result.readings == old page.readings and result.cuts == old page.cuts
+  claim every stretch, earlier in old page.answers {
+    result.answers[stretch] == earlier or stretches.has(stretch)
+  }
+
+  claim reply_count(result) == reply_count(old page) + stretches.size
+
+  for at, stretch in stretches {
+    invariant page.readings == old page.readings and page.cuts == old page.cuts
+    invariant reply_count(page) == reply_count(old page) + at
+    invariant every other, earlier in old page.answers {
+      page.answers[other] == earlier or stretches[..at].has(other)
+    }
+
+    // allow(slow-guard): it only goes through the words of this one passage.
     page.answer(stretch, moved(given, page, stretches[0], stretch))
   }
 

@@ -181,6 +181,25 @@ pub fn Folder.answer_alike(self, name: Str, question: Question, decision: Decisi
       }
   }
 
+  claim before Folder.save(_, _, saved, _) {
+    last Folder.load(self, name) returned some(found)
+      and every stretch, earlier in found.page.answers {
+        saved.page.answers[stretch] == earlier
+          or alike.is_waiting_for(question, found.page, stretch)
+      }
+  }
+
+  claim before Folder.save(_, _, saved, _) { not readings.is_blank(transcript.text_of(saved.page)) }
+
+  // The count is of the replies that the saved record has gained.
+  claim if succeeds { (result == 0) == (Folder.save never called) }
+  claim if succeeds and result > 0 {
+    last Folder.save(self, name, saved, false) returned _
+      and any Folder.load(_, loaded) returned some(found) {
+        loaded == name and result == alike.reply_count(saved.page) - alike.reply_count(found.page)
+      }
+  }
+
   _lock = @lock()
   record = @load(name) else return 0
   answered = alike.answer(record.page, question, decision) else return 0

@@ -64,6 +64,19 @@ fn save_answer(out: Folder, name: Str, seen: Page, stretch: Size, answer: Answer
 
 // The passage that's shown goes first, so that nothing changes if it's refused.
 fn Review.save_for_all(self, name: Str, seen: Page, stretch: Size, decision: Decision) -> Page {
+  claim before Folder.answer_alike(_, _, _, _) {
+    Folder.answer(@out, name, seen, stretch) returned _
+  }
+
+  claim before Folder.answer_alike(_, _, asked, given) {
+    asked == Question.of(seen, stretch) and given == decision
+  }
+
+  claim before confirm_all(_, told) {
+    Folder.answer(@out, name, seen, stretch) returned _
+      and told == 1 + Folder.answer_alike.calls.sum(call => call.result else 0)
+  }
+
   page = @out.answer(name, seen, stretch, decision.answer_for(seen, stretch))
   question = Question.of(seen, stretch)
   var count = 1
