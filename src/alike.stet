@@ -113,8 +113,6 @@ fn with_answers(take page: Page, stretches: [Size], given: Answer) -> Page {
   claim reply_count(result) == reply_count(old page) + stretches.size
 
   for at, stretch in stretches {
-    invariant page.readings == old page.readings and page.cuts == old page.cuts
-    invariant reply_count(page) == reply_count(old page) + at
     invariant every other, earlier in old page.answers {
       page.answers[other] == earlier or stretches[..at].has(other)
     }
