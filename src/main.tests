@@ -1035,6 +1035,7 @@ test "if a page can't be written, all gives the count so far and the review stop
 }
 
 test "every reply that all has counted survives whatever fails" {
+  set_time_limit(120s)
   with_repeats(() => {
     (reply, mark) = each(("all c", "*C)"), ("all = ८", "*=)"), ("all x", "(set aside)"))
     var told = 0
