@@ -69,44 +69,49 @@ answer or a passage that's set aside, and older ones take any of today's for dam
 remove it, which would lose its answers.
 
 ## How sure it is
+A page's readings are lined up and cut into *stretches*, each of which gets its own vote. A doubtful
+passage is a stretch that goes to the clerk.
+
 **Proved:**
-- *Words.* Each text that's written to text/ has the typed or chosen version of every stretch, in
-  order, and all that stands between its spaces was printed by one of that page's readers, or is
-  such a word with its gaps closed (`सूचन ा` becomes `सूचना`). Closing changes nothing but spaces.
-  Which gaps close, finding the spaces in a reader's output, and where the text's lines break, are
-  only tested.
-- *Typing.* A typed word with a digit was read in that very passage. That the words which are found
-  are the ones that the clerk typed, and that a refused word changes nothing, are only tested.
-- *Setting aside.* A passage that's set aside is an open doubt, and a saved page is only replaced by
-  one with different readings.
-- *Numbers.* If a reader has a number in a stretch, then either the version that's used has the same
-  words as that reader's, or the stretch is an open doubt until the clerk answers. Any word with a
-  digit, 0 to 9 or ० to ९, is a number. So is any that's found to have another digit or a number
-  word in it, and each in a run of signs next to digits, even across lines. A sign is a word that's
-  found to have %, +, -, − or a currency's sign, and no letters. But finding those is only tested.
+- *Words.* Each text in text/ is written with the typed or chosen version of every stretch, in order.
+  Each of its words was printed by one of that page's readers, or is such a word with its gaps closed
+  (`सूचन ा` becomes `सूचना`). Closing changes nothing but spaces. Which gaps close, and finding the
+  spaces in a reader's output, are only tested. Nothing is proved about which line a word is on, and
+  it can end up on the wrong one without a question (see REVIEWS.md).
+- *Typing.* A typed word with a digit was read in that very passage.
+- *Setting aside.* A passage that's set aside is still doubtful. Reading its page again only forgets
+  that it was set aside if the readings have changed.
+- *Numbers.* If the page's saved readings differ in a stretch, and one of them has a number there,
+  the stretch is doubtful until the clerk answers. Any word with a digit, 0 to 9 or ० to ९, is a
+  number. Other scripts' digits, number words, and signs next to digits (%, +, -, − or a currency's,
+  even across lines) count once they're recognized. Recognizing them is only tested, and some
+  spellings of number words are missed, such as छ्यासी.
 - *Agreement.* Two words agree just when Unicode holds them to be the same spelling (canonically
-  equivalent). That Unicode's tables never make two different digits equivalent is only tested. A
-  stretch is only settled without the clerk if two readers agree on the version that's used, and one
-  that two or more readers all agree on is never a doubt.
-- *Marks.* When a page is read, no word but a reading's first begins with a mark, and votes are on
-  whole words. Which characters are marks, and that no gap is left after a letter, are only tested.
+  equivalent). That this never makes two different digits the same is only tested. A stretch is only
+  settled without the clerk if two readers agree on the version that's used. It's never doubtful if
+  the page has two or more readers and they all agree on it.
+- *Marks.* In a new reading, no word but the first begins with a mark, and votes are on whole words.
+  Which characters are marks, and that no gap is left after a letter, are only tested.
 - *Failed readers.* Every reading that votes has words in it, and output is only made into a reading
   if its command exited with 0 and all of it arrived.
-- *Reading again.* A saved page is only replaced if each of its readers has a reading in the new one,
-  or had the same numbers as one that has. That the two tries' readings are put together is only
-  tested.
-- *Answers.* The record is written and synced before the clerk is told that an answer is saved, or
-  that a passage is set aside. One passage's answer changes no other in the record that was found,
-  and a record that's found with a typed or chosen answer isn't replaced by a new reading. If a record
-  from this release opens, it has the answers that it was saved with, on the same words. That it does
-  open is only tested.
-- *Repeated questions.* `all` saves nothing else until the reply is saved for the passage that's
-  shown. Giving that reply to a page only changes passages that are waiting and have the same readers
-  and words, so none that has been answered or set aside. The count is one more than the replies
-  that the synced records gained that way. Which pages it goes through, that every passage which can
-  take the reply gets that very reply, and printing the count, are only tested.
+- *Reading again.* A saved page is only replaced if each of its readers still has a vote, or had the
+  same numbers as one that does. That the two tries' readings are put together is only tested. If one
+  reader gives different numbers on two tries, only one try is kept, and nobody is told.
+- *Answers.* The page's record is safely on disk before the clerk is told that an answer is saved, or
+  that a passage is set aside. Saving one passage's answer changes no other, and a page with a typed
+  or chosen answer isn't replaced by a new reading. If a record from this release opens, it has the
+  answers that it was saved with, on the same words. That it does open is only tested.
+- *Repeated questions.* `all` first saves the reply for the passage that's shown. After that it only
+  changes waiting passages that have the same readers and words, so none that has been answered or
+  set aside. It counts the one that's shown, and each other whose reply was saved. Which pages it
+  goes through, that it gives the reply to every passage that can take it, and printing the count,
+  are only tested.
 - *Blank pages.* No page is saved with a reply that would leave its text blank. What counts as blank
   is only tested.
+
+The proofs about replies start from the answer as the program understood it. That a letter picks the
+reading shown beside it, that the words saved are the ones that the clerk typed, and that a refused
+word changes nothing, are only tested.
 
 **Checked on every call,** which the proofs rely on: that a reading's words add up to its reader's
 output, that the stretches cover every reading from end to end, and that each answer is one that its
