@@ -77,3 +77,89 @@ These follow README.md or NOTES.md, or have a way round, but could hurt someone.
   page's "text had been changed", and makes a copy in edited/, though nobody edited it.
 - **A quoted `'|'` in a reader's command is refused** as if it were a pipeline, as in
   `-r "b=tr '|' x"`. Putting the command in a script gets round it.
+
+## 2027-01-08, at 1e8baab
+
+The code is the same as in the review above, so this one looked elsewhere.
+
+### What was tried
+All of it went through the built program.
+- About 56,000 made-up lists whose readers swap, move, repeat or join lines, or read a table by
+  columns (bugs 1 and 3).
+- Replies through a real terminal (bug 2), and saves that fail partway (bug 4).
+- Readers under `nohup`, with their environment, through /dev/stdin, with helper processes, exiting
+  with 0 after a timeout, and while the program is suspended. Too few file descriptors, a full
+  standard output, and very long, hidden and non-UTF-8 names. No failed reader got a vote.
+- 1,800 pages that were read and answered by builds of three earlier releases. Today's build opened
+  them all, wrote the same texts again, and took `all` replies on them.
+- A folder of 5,000 pages of 400 words. An `all` took about 6 s, and about 20 s when it saved every
+  page.
+
+### Bugs, worst first
+
+**1. If readers put lines in different orders, a list gains a row that no reply can remove.**
+
+    printf 'हरि मगर\nकृष्ण तामाङ\nविष्णु राई\nकमला मगर\n' > p
+    three-readings read -o o -r "a=sed '1{h;d};2G'" -r "b=sed '3{h;d};4G'" -r c=cat p
+
+Reader a swaps the first two rows, b swaps the last two, and c is exact.
+- Right: the four rows, or a question that can be answered with them. Every reader has four rows,
+  with मगर twice, and each swap is one reader against two.
+- Seen: `हरि मगर / कृष्ण तामाङ / हरि मगर / विष्णु राई / कमला मगर`. The only question is about the third
+  row's first word: हरि, कमला or nothing. `B` lists Kamala twice instead. `C`, the exact reader, or `=`
+  leaves a row with just मगर. After any of these the page has 0 doubtful passages.
+
+Of 10,863 lists where a reordered something, b made one mistake and c was exact, 183 had a word more
+often than any reader did, even with every question answered by `=`. Reading by columns does it too.
+
+If a reader repeats a line, there may be no question at all. On `सीता राई / शिव राई / लक्ष्मी गुरुङ`, with
+`a=sed 2p`, `b=sed '1{h;d};2G'` and `c=cat`, the text has शिव राई twice, though only a does.
+
+**2. A long reply at a terminal is cut short, and can be saved that way.** Let the page be one line:
+six times `क`, and then 120 times `सूचना कार्यालय राम`. Read it with `a=cat` and `b=false`, so that the
+whole page is one passage. In `review`, at a terminal, paste `= ` and that line, as a clerk would to
+correct one word in it.
+- Right: all 366 words are saved, or the reply is refused as too long.
+- Seen: `Saved.`, and the text has only the first 245 words. Nothing says that the rest is gone.
+
+A terminal keeps about 4 KB of a line, which is some 250 Nepali words. Of 16 lengths that I tried, two
+were saved like this. The rest were refused for a word that the clerk never typed, as in
+`no reader has सूच on this page`. `--again` and `A` bring the lost words back, if someone notices.
+
+**3. A speck at the end of a line makes two rows into one.**
+
+    printf 'राम मगर\nसीता थापा\n' > p
+    three-readings read -o o -r "a=sed '1s/$/ |/'" -r 'b=paste -s' -r c=cat p
+
+- Right: two lines. NOTES.md says that line breaks follow the first listed reader that has the words
+  on both sides. That's a, which breaks the line there, and so does c.
+- Seen: `राम मगर सीता थापा` on one line, as only b has it, with 0 doubtful passages.
+
+On `राम मगर ५०० / ७ सीता थापा` the clerk is asked about the speck, and `C` gives
+`राम मगर ५०० ७ सीता थापा`. Unlike in the last review's bug 1, no reader has missed a word.
+
+**4. A changed answer that fails to save stays in the text, on a page that counts as finished.** On
+`म्याद १५ दिन भित्र`, with `a=cat`, `b=sed s/१५/१६/` and `c=cat -`, answer `A`. Then change the answer
+with room for the text but not for the record, as on a nearly full disk:
+
+    (trap '' XFSZ; echo B | prlimit --fsize=300 three-readings review --again o) 2>&1 | cat
+
+It reports the error, and doesn't say `Saved.`
+- Right: the text has the saved answer, १५, at least after the next `read`. README.md says that the
+  star marks the reading that's in the text.
+- Seen: the text has १६, while `review --again` stars १५. `read` says 0 doubtful passages, exits with
+  0, and leaves the text as it is.
+
+Deleting doubts/ before the second review has the same result.
+
+### For the owner to decide
+- **With four readers, reading again can drop a line that two readers found.** On the first try, a and
+  b have `राम मगर / सीता थापा / हरि राई`, but for one spelling, and c and d fail. On the second, a and b
+  fail, and c and d both miss Sita's row. It's then gone from the text and the record, with 0
+  doubtful passages and no message about it. NOTES.md only protects numbers here.
+- **An empty cell in a table is lost.** If a puts an amount in the second column, by tabs, and b puts
+  it in the third, they agree, and the text has one space before it.
+- **One page's file can stop a whole review.** `review` exits with 2 on a reply for a page whose text
+  has been moved elsewhere and linked back, or whose text was edited by hand and whose name has 243
+  to 250 bytes (about 82 Devanagari characters). The same happens for every page if text/ has been moved
+  away, or is a link to a folder outside. For links, the message says to change package.stet.
