@@ -22,12 +22,12 @@ test "words are compared as in the vote, and each page keeps its own encoding" {
 }
 
 test "passages aren't alike if a word, a reader or the readers' order differs" {
-  question = first_question(page_of(["३", "८"]))
-  [a, b, c] = readings_of(["३", "८", "८"]) else panic("there are three")
+  question = first_question(page_of(["क", "ग"]))
+  [a, b, c] = readings_of(["क", "ग", "ग"]) else panic("there are three")
   all = each(
-    readings_of(["३", "8"]),
-    readings_of(["८", "३"]),
-    readings_of(["८", "३"]).reversed(),
+    readings_of(["क", "घ"]),
+    readings_of(["ग", "क"]),
+    readings_of(["ग", "क"]).reversed(),
     [b, a],
     [a, c],
     [a, b, c],
@@ -45,19 +45,19 @@ test "a passage that the vote settled isn't waiting, even if it's alike" {
 }
 
 test "a passage that has been answered or set aside stays as it is" {
-  var page = page_of(["३ मा ३", "८ मा ८"])
+  var page = page_of(["क मा क", "ग मा ग"])
   earlier = each(Decision.chosen(0), :typed("मा"), :set_aside).answer_for(page, 0)
   page.answer(0, earlier)
-  answered = answer(page, first_question(page), each(Decision.chosen(1), :typed("८"), :set_aside))
+  answered = answer(page, first_question(page), each(Decision.chosen(1), :typed("ग"), :set_aside))
     else panic("one is waiting")
   expect answered.count == 1 and answered.page.answers[0] == earlier
 }
 
 test "a typed word has to have been read on each page that takes it" {
-  question = first_question(page_of(["वडा ३", "वडा ८"]))
-  expect answer(page_of(["कित्ता ३", "कित्ता ८"]), question, :typed("वडा ८")) is none
-  expect outcome(page_of(["३ मा ३ वडा", "८ मा ८ वडा"]), question, :typed("वडा // ८"))
-    == (2, "वडा\n८ मा वडा\n८ वडा\n")
+  question = first_question(page_of(["वडा क", "वडा ग"]))
+  expect answer(page_of(["कित्ता क", "कित्ता ग"]), question, :typed("वडा ग")) is none
+  expect outcome(page_of(["क मा क वडा", "ग मा ग वडा"]), question, :typed("वडा // ग"))
+    == (2, "वडा\nग मा वडा\nग वडा\n")
 }
 
 test "the passage that would leave its page blank stays waiting" {

@@ -88,11 +88,11 @@ test "two clerks can't blank a page between them" {
 
 test "a repeated decision goes by the saved page, which another clerk may have answered" {
   out = Folder.create("out")
-  seen = out.add("p", record_of(["३ मा ३ मा ३", "८ मा ८ मा ८"]))
+  seen = out.add("p", record_of(["क मा क मा क", "ग मा ग मा ग"]))
   _ = out.answer("p", seen, 2, :chosen(0))
   question = Question.of(seen, 0)
   expect out.answer_alike("p", question, :chosen(1)) == 2
-  expect io.read_text("out/text/p.txt") == "८ मा ३ मा ८\n"
+  expect io.read_text("out/text/p.txt") == "ग मा क मा ग\n"
   expect io.read_text("out/doubts/p.txt") == "0 doubtful passages, read by a, b\n"
 
   io.save("out/text/p.txt", "edited")

@@ -920,11 +920,11 @@ test "one reply sets a question aside on the named pages, and another types it o
   })
 }
 
-// The question ३/५/८ is on p once, on q twice and on r once.
+// The question क/ख/ग is on p once, on q twice and on r once.
 fn with_repeats(scene: fn()) {
   with_tool(() => {
-    for (name, scan) in [("p", "वडा ३"), ("q", "३ र ३"), ("r", "वडा ३")] {
-      _ = read_as(name, [scan, scan.replace("३", "५"), scan.replace("३", "८")])
+    for (name, scan) in [("p", "वडा क"), ("q", "क र क"), ("r", "वडा क")] {
+      _ = read_as(name, [scan, scan.replace("क", "ख"), scan.replace("क", "ग")])
     }
 
     scene()
@@ -951,7 +951,7 @@ fn told_count(stdout: Str) -> Int {
 
 test "if all is refused for the passage that's shown, no page changes" {
   with_repeats(() => {
-    _ = read_as("a", ["३", "५", "८"])
+    _ = read_as("a", ["क", "ख", "ग"])
     before = repeated_files()
     (reply, reason) = each(
       ("all = वडा", "no reader has वडा on this page"),
@@ -979,23 +979,23 @@ test "if all comes too late for the passage that's shown, no page changes" {
 test "a passage that can't take the reply isn't counted, and is asked about in its turn" {
   with_repeats(() => {
     (reply, count, texts) =
-      each(("all = ८ वडा", 2, "वडा ८ वडा\n३ र ३\nवडा ८ वडा\n"), ("all =", 4, "वडा\nर\nवडा\n"))
+      each(("all = ग वडा", 2, "वडा ग वडा\nक र क\nवडा ग वडा\n"), ("all =", 4, "वडा\nर\nवडा\n"))
 
-    _ = read_as("s", ["३", "५", "८"])
+    _ = read_as("s", ["क", "ख", "ग"])
     shown = run_command("review out", input: "{reply}\n\n\n").stdout
     expect told_count(shown) == count and shown.count("Line") == 6 - count
-    expect repeated_texts() == texts and text_of("s") == "३\n"
+    expect repeated_texts() == texts and text_of("s") == "क\n"
   })
 }
 
 test "all reaches a page that was read during the review, and none that's read afterwards" {
   with_repeats(() => {
     slow = start_command("review out", has_terminal: true)
-    _ = read_as("during", ["३", "५", "८"])
+    _ = read_as("during", ["क", "ख", "ग"])
     slow.type_text("all c\n")
     expect slow.wait_for_exit(1m) == 0 and slow.terminal_output().contains("Saved: 5 passages.")
-    expect text_of("during") == "८\n"
-    expect read_as("later", ["३", "५", "८"]) == "later: 1 doubtful passage, read by a, b, c\n"
+    expect text_of("during") == "ग\n"
+    expect read_as("later", ["क", "ख", "ग"]) == "later: 1 doubtful passage, read by a, b, c\n"
   })
 }
 
@@ -1004,15 +1004,15 @@ test "all X withdraws only the answer that's shown, and --again goes on to show 
     _ = run_command("review out", input: "c\nc\n")
     shown = run_command("review out --again", input: "all x\n\n\n").stdout
     expect shown.contains("Set aside: 3 passages.\n") and shown.count("(set aside)") == 2
-    expect repeated_texts() == "वडा ३\n८ र ३\nवडा ३\n"
+    expect repeated_texts() == "वडा क\nग र क\nवडा क\n"
   })
 }
 
 test "all keeps a correction that was made by hand on another page" {
   with_repeats(() => {
-    write_file("out/text/r.txt", "वडा ९\n")
+    write_file("out/text/r.txt", "वडा घ\n")
     message = run_command("review out", input: "all c\n").stderr
-    expect read_file(message.words().last() else "") == "वडा ९\n" and text_of("r") == "वडा ८\n"
+    expect read_file(message.words().last() else "") == "वडा घ\n" and text_of("r") == "वडा ग\n"
   })
 }
 
@@ -1037,7 +1037,7 @@ test "if a page can't be written, all gives the count so far and the review stop
 test "every reply that all has counted survives whatever fails" {
   set_time_limit(120s)
   with_repeats(() => {
-    (reply, mark) = each(("all c", "*C)"), ("all = ८", "*=)"), ("all x", "(set aside)"))
+    (reply, mark) = each(("all c", "*C)"), ("all = ग", "*=)"), ("all x", "(set aside)"))
     var told = 0
     simulate(() => {
       told = told_count(run_command("review out", input: "{reply}\n").stdout)
@@ -1046,7 +1046,7 @@ test "every reply that all has counted survives whatever fails" {
     scenarios.power_loss()
     saved = shown_again().count(mark)
     expect saved >= told
-    if reply != "all x" { expect repeated_texts().count("८") >= saved }
+    if reply != "all x" { expect repeated_texts().count("ग") >= saved }
   })
 }
 
@@ -1062,7 +1062,7 @@ test "two clerks who say all at once each get the passages that they were told o
     })
 
     shown = shown_again()
-    expect first + second == 4 and repeated_texts().count("८") == first
+    expect first + second == 4 and repeated_texts().count("ग") == first
     expect shown.count("*C)") == first and shown.count("*B)") == second
   })
 }

@@ -124,12 +124,12 @@ assert shown.count("Saved.") == 1 and shown.endswith("left, 1 set aside\n")
 
 # One question on every line. Work on the whole page for each would run far past the time limit.
 rows = [" ".join(line[:8]) for line in long_page]
-_, doubts = combine("form", ["".join(f"{row} वडा {ward}99999 मा\n" for row in rows) for ward in "358"])
+_, doubts = combine("form", ["".join(f"{row} वडा {ward}ञञञञञ मा\n" for row in rows) for ward in "ङझढ"])
 assert doubts == len(rows)
-shown = review("form", "all = वडा 899999\n")
+shown = review("form", "all = वडा ढञञञञञ\n")
 assert shown.endswith(f"Saved: {doubts:,} passages.\n\n0 doubtful passages left\n")
 with open("out/text/form.txt", encoding="utf-8") as file:
-    assert file.read().splitlines() == [f"{row} वडा वडा 899999 मा" for row in rows]
+    assert file.read().splitlines() == [f"{row} वडा वडा ढञञञञञ मा" for row in rows]
 
 # Only one reader could read this page, so it's one passage. It's all typed, from its end backward.
 distinct = [f"क{number}" for number in range(len(long_page) * 18)]
