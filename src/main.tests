@@ -1066,3 +1066,43 @@ test "two clerks who say all at once each get the passages that they were told o
     expect shown.count("*C)") == first and shown.count("*B)") == second
   })
 }
+
+test "all leaves a number that isn't shown waiting, but can set it aside" {
+  with_tool(() => {
+    scans = [
+      ("p", "वडा नं. ५ को सूचना\n"),
+      ("q", "जरिवाना रु. ५ लाग्नेछ\n"),
+      ("r", "कोठा नं. ५ मा आउनुहोला\n"),
+    ]
+
+    for (name, scan) in scans {
+      expect read_as(name, [scan, scan.replace("५", "६"), scan])
+        == "{name}: 1 doubtful passage, read by a, b, c\n"
+    }
+
+    expect run_command("review out", input: "{each("all A", "all = ५")}\nall X\n")
+      == CommandResult {
+        stdout: """
+
+          p
+          Line 1: the readers disagree about a number
+            वडा नं. [?] को सूचना
+            *A) a: ५
+             B) b: ६
+             C) c: ५
+          {prompt}Saved: 1 passage.
+
+          q
+          Line 1: the readers disagree about a number
+            जरिवाना रु. [?] लाग्नेछ
+            *A) a: ५
+             B) b: ६
+             C) c: ५
+          {prompt}Set aside: 2 passages.
+
+          2 doubtful passages left, 2 set aside
+
+          """,
+      }
+  })
+}
