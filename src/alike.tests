@@ -66,6 +66,33 @@ test "the passage that would leave its page blank stays waiting" {
   expect answer(page_of(["सूचना", "सुचना"]), first_question(page), :typed("")) is none
 }
 
+test "no kind of number is settled unseen, whichever reader has it, but it can be set aside" {
+  var versions: List<Text> = ["यो", "को", "जो"]
+  versions[each(0..3)] = each("५", "रु.500", "½", "पाँच", "तीनमहिने", "छ", "ten")
+  texts = versions.map(word => "वडा {word} हो")
+  page = page_of(texts.map(text => text[..]))
+  decision = each(Decision.chosen(0), :chosen(2), :typed(""), :typed("वडा"), :set_aside)
+  expect (answer(page, first_question(page), decision) is none) == (decision is not :set_aside)
+}
+
+test "signs are only kept waiting where they're part of a number" {
+  page = page_of(["वडा - मा १० - हो - यो", "वडा % मा १० % हो % यो"])
+  question = Question.of(page, page.open_doubts()[each(0..3)])
+  expect outcome(page, question, :chosen(1)) == (2, "वडा % मा १० - हो % यो\n")
+}
+
+test "typing doesn't put a number in a passage that isn't shown" {
+  page = page_of(["पाँच % छ हो यो ।\nब्याज १० यो हो", "पाँच % छ हो जो ।\nब्याज १० जो हो"])
+  (typed, text) = each(
+    ("पाँच", none),
+    ("%", "पाँच % छ हो % ।\nब्याज १० यो हो\n"),
+    ("छ", "पाँच % छ हो छ ।\nब्याज १० यो हो\n"),
+    ("हो ।", "पाँच % छ हो हो । ।\nब्याज १० हो । हो\n"),
+  )
+
+  expect outcome(page, first_question(page), :typed(typed))?.1 == text
+}
+
 // The slow way: the clerk gives the same reply to each passage, and skips it if that's refused.
 fn one_by_one(take page: Page, shown: Size, decision: Decision) -> Answered? {
   var count = 0

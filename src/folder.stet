@@ -12,6 +12,7 @@ import ./readings
 import ./record { Record }
 import ./report
 import ./transcript
+import ./vote
 
 pub type Folder { top: Path }
 
@@ -186,6 +187,16 @@ pub fn Folder.answer_alike(self, name: Str, question: Question, decision: Decisi
       and every stretch, earlier in found.page.answers {
         saved.page.answers[stretch] == earlier
           or alike.is_waiting_for(question, found.page, stretch)
+      }
+  }
+
+  // The clerk hasn't seen these passages, so no reader's number in them is settled.
+  claim before Folder.save(_, _, saved, _) {
+    last Folder.load(self, name) returned some(found)
+      and every stretch, earlier in found.page.answers {
+        if vote.has_number(found.page.versions(stretch)) {
+          settles(saved.page.answers[stretch]) == settles(earlier)
+        }
       }
   }
 
