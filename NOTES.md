@@ -1,9 +1,5 @@
 # Notes
 
-## Open questions
-- Should `review --again` pass over the passages that an `all` has just answered in that same review?
-  For now it shows them when it comes to them, as it does any other answer.
-
 ## Rules that must always hold
 1. Every word in a transcription was read on that page by at least one reader. Closing a gap before
    a mark is the only change ever made to a reader's word, and the clerk can't put in another. A
@@ -23,6 +19,7 @@
 8. A passage that's set aside is never counted as settled.
 9. Apart from the passage that's shown, `all` never changes one that has been answered or set aside.
 10. The count that `all` prints is of the passages whose reply has been saved.
+11. No reply settles a number in a passage that isn't shown.
 
 ## Other rules
 - Two readers outvote one on anything but a number. But if two have nothing where the third has
@@ -49,6 +46,9 @@
   on that passage's page, and are written as they were there. A passage that can't take the reply
   stays waiting, with no message, and isn't counted. If the reply would leave a page blank, that
   page's last such passage stays waiting, or all of them if that isn't enough.
+- `all` leaves a passage waiting, and out of the count, if any reader has a number in it, or if the
+  typed words would make one there, as पाँच does anywhere and % does beside digits. `all X` reaches it.
+- `review --again` shows the passages that an `all` has just answered, like any other answers.
 - `all` reaches the pages that are in the folder when the reply is given, even those that were read
   since the review began. It passes over a damaged record. If a file can't be read or written, it
   prints the count so far, and the review stops with that error.

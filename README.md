@@ -48,6 +48,8 @@ To answer a repeated question once, put `all` or `सबै` and a space before 
 same order, have the same words, and `review` says how many took it, as in `Saved: 4 passages.`
 - A passage is waiting if it's doubtful and has been neither answered nor set aside. It may have been
   skipped, and may be on any page of the folder, or any that `--page` names.
+- One with a number stays waiting, since the same misreadings can hide different numbers. Only `all X`
+  reaches it.
 - One that would refuse the reply stays waiting, as when no reader has a typed word on its page.
 - Each is then an ordinary answer, which `--again` can change by itself. Nothing is remembered for
   pages that are read later.
@@ -103,9 +105,10 @@ passage is a stretch that goes to the clerk.
   answers that it was saved with, on the same words. That it does open is only tested.
 - *Repeated questions.* `all` first saves the reply for the passage that's shown. After that it only
   changes waiting passages that have the same readers and words, so none that has been answered or
-  set aside. It counts the one that's shown, and each other whose reply was saved. Which pages it
-  goes through, that it gives the reply to every passage that can take it, and printing the count,
-  are only tested.
+  set aside. It settles none of them in which a reader has a number. It counts the one that's shown,
+  and each other whose reply was saved. Which pages it goes through, that it gives the reply to every
+  passage that can take it, that it types no number into them, and printing the count, are only
+  tested.
 - *Blank pages.* No page is saved with a reply that would leave its text blank. What counts as blank
   is only tested.
 

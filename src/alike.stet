@@ -1,11 +1,11 @@
 // Gives one decision to all of a page's waiting passages that put the same question.
-import ./answers { Answer, Typed, TypedWord }
+import ./answers { Answer, settles }
 import ./decision { Decision }
-import ./numbers
 import ./page { Page }
-import ./readings { Word, agree, same_words }
-import ./transcript
+import ./readings { Word, Written, agree, same_words }
+import ./transcript { Transcript }
 import ./typing { UnreadWord }
+import ./vote
 
 // Each reader's words for a passage, without its place on a page.
 pub data Question { readers: List<Text>, versions: List<List<Word>> }
@@ -66,7 +66,8 @@ pub spec fn reply_count(page: Page) -> Int { page.answers.count(given => given i
 
 pub data Answered { page: Page, count: Size }
 
-// A passage stays waiting if the decision would be refused there. Returns none if they all do.
+// A passage stays waiting if the decision would be refused there, or would settle a number that the
+// clerk hasn't seen. Returns none if they all do.
 pub fn answer(page: Page, question: Question, decision: Decision) -> Answered? {
   claim if result is some(answered) {
     answered.page.readings == page.readings
@@ -80,15 +81,24 @@ pub fn answer(page: Page, question: Question, decision: Decision) -> Answered? {
     answered.count == reply_count(answered.page) - reply_count(page)
   }
 
+  claim if result is some(answered) {
+    every stretch, earlier in page.answers {
+      if vote.has_number(page.versions(stretch)) {
+        settles(answered.page.answers[stretch]) == settles(earlier)
+      }
+    }
+  }
+
   claim if result is some(answered) { not readings.is_blank(transcript.text_of(answered.page)) }
 
-  stretches = waiting(page, question)
-  first = try stretches.first()
-  given = decision.answer_for(page, first) catch UnreadWord(_) { return none }
+  alike = waiting(page, question)
+  reached = if decision is :set_aside { alike } else { without_numbers(page, alike) }
+  given = decision.answer_for(page, try reached.first()) catch UnreadWord(_) { return none }
+  stretches = if given is :typed(_) { without_typed_numbers(page, reached, given) } else { reached }
 
   // They all have the same words for now, so one is enough to keep the page from being blank.
   for count in [stretches.size, stretches.size - 1] {
-    if count == 0 { break }
+    if count <= 0 { break }
     answered = with_answers(page, stretches[..count], given)
     if not readings.is_blank(transcript.text_of(answered)) {
       return Answered { page: answered, count }
@@ -98,7 +108,33 @@ pub fn answer(page: Page, question: Question, decision: Decision) -> Answered? {
   none
 }
 
-// Takes the answer for the first of the stretches.
+// This goes by each passage's own words, since a sign is only part of a number beside digits.
+fn without_numbers(page: Page, stretches: [Size]) -> List<Size> {
+  claim if is_rising(stretches) { is_rising(result) }
+  claim every stretch in result {
+    stretches.has(stretch) and not vote.has_number(page.versions(stretch))
+  }
+
+  stretches.filter(stretch => {
+    not page.versions(stretch).any(words => words.any(word => word.is_number))
+  })
+}
+
+// Leaves out the stretches where the typed words would make a number, as पाँच does anywhere, and %
+// does beside digits.
+fn without_typed_numbers(page: Page, stretches: [Size], typed: Answer) -> List<Size> {
+  proved require is_rising(stretches)
+  proved require every stretch in stretches {
+    stretch < page.answers.size and page.answers[stretch] is none
+  }
+
+  claim is_rising(result) and every stretch in result { stretches.has(stretch) }
+
+  Transcript { words, starts } = Transcript.of(with_answers(page, stretches, typed))
+  is_number = readings.find_numbers(words.map(word => Written { text: word.text, line: word.line }))
+  stretches.filter(stretch => not is_number[starts[stretch]..starts[stretch + 1]].has(true))
+}
+
 fn with_answers(take page: Page, stretches: [Size], given: Answer) -> Page {
   proved require is_rising(stretches)
   proved require every stretch in stretches {
@@ -107,31 +143,19 @@ fn with_answers(take page: Page, stretches: [Size], given: Answer) -> Page {
 
   claim result.readings == old page.readings and result.cuts == old page.cuts
   claim every stretch, earlier in old page.answers {
-    result.answers[stretch] == earlier or stretches.has(stretch)
+    result.answers[stretch] == if stretches.has(stretch) { some(given) } else { earlier }
   }
 
   claim reply_count(result) == reply_count(old page) + stretches.size
 
   for at, stretch in stretches {
     invariant every other, earlier in old page.answers {
-      page.answers[other] == earlier or stretches[..at].has(other)
+      page.answers[other] == if stretches[..at].has(other) { some(given) } else { earlier }
     }
 
     // allow(slow-guard): it only goes through the words of this one passage.
-    page.answer(stretch, moved(given, page, stretches[0], stretch))
+    page.answer(stretch, given)
   }
 
   page
-}
-
-// The same answer for a passage that's alike. A typed word with a digit has to come from its own
-// passage, and finding the words afresh would go through the whole page for each.
-fn moved(given: Answer, page: Page, from: Size, to: Size) -> Answer {
-  :typed(typed) = given else return given
-  words = typed.words.map(word => {
-    if not numbers.has_digit(page.word(word).text) { return word }
-    TypedWord { ..word, at: word.at - page.cuts[from][word.reader] + page.cuts[to][word.reader] }
-  })
-
-  :typed(Typed { ..typed, words })
 }

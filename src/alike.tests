@@ -1,4 +1,5 @@
 import ./helpers { Token, generated_readings, page_of, readings_of }
+import ./readings { Reading }
 
 fn first_question(page: Page) -> Question { Question.of(page, page.open_doubts()[0]) }
 
@@ -41,7 +42,8 @@ test "passages aren't alike if a word, a reader or the readers' order differs" {
 test "a passage that the vote settled isn't waiting, even if it's alike" {
   page = page_of(["१५ , दिन , भित्र", "१५ दिन भित्र", "१५ दिन भित्र"])
   expect first_question(page).is_like(Question.of(page, 3))
-  expect outcome(page, first_question(page), :chosen(0)) == (1, "१५ , दिन भित्र\n")
+  expect outcome(page, first_question(page), :chosen(0)) is none
+  expect outcome(page, first_question(page), :set_aside) == (1, "१५ दिन भित्र\n")
 }
 
 test "a passage that has been answered or set aside stays as it is" {
@@ -93,20 +95,34 @@ test "typing doesn't put a number in a passage that isn't shown" {
   expect outcome(page, first_question(page), :typed(typed))?.1 == text
 }
 
-// The slow way: the clerk gives the same reply to each passage, and skips it if that's refused.
+// The slow way: the clerk gives the same reply to each passage, and skips it if that's refused, or
+// if it would settle a number.
 fn one_by_one(take page: Page, shown: Size, decision: Decision) -> Answered? {
   var count = 0
   for stretch in page.open_doubts() {
     if page.is_set_aside(stretch) or keys(page, stretch) != keys(page, shown) { continue }
+    is_number =
+      page.doubt(stretch) == :number or page.versions(stretch)[0].any(word => word.is_number)
+    if is_number and decision is not :set_aside { continue }
     given = decision.answer_for(page, stretch) catch UnreadWord(_) { continue }
     var tried = page
     tried.answer(stretch, given)
     if readings.is_blank(transcript.text_of(tried)) { continue }
+    if given is :typed(_) and has_number_in_text(tried, stretch) { continue }
     page = tried
     count += 1
   }
 
   if count > 0 { Answered { page, count } } else { none }
+}
+
+// Whether a reader that printed the page's text would have a number in this passage.
+fn has_number_in_text(page: Page, stretch: Size) -> Bool {
+  Transcript { words, starts } = Transcript.of(page)
+  written = words.map(word => Written { text: word.text, line: word.line })
+  reading = Reading.with_words("", transcript.text_of(page), written, closes_gaps: false)
+    else panic("those are its words")
+  reading.words[starts[stretch]..starts[stretch + 1]].any(word => word.is_number)
 }
 
 fn keys(page: Page, stretch: Size) -> List<List<Text>> {

@@ -43,7 +43,8 @@ type Action =
   // ask the clerk about those passages
   // (put "all" or "सबै" before a reply, as in "all B",
   // "all = WORDS" or "all X", to give it to every waiting
-  // passage that has the same readings)
+  // passage that has the same readings; only "all X"
+  // reaches those with a number)
   | review(folder: cli.File, ReviewOptions)
 
 type Scans = List<cli.File> where it.size > 0

@@ -171,6 +171,11 @@ fn words_from(written: [Written], closes_gaps: Bool) -> List<Word> {
   })
 }
 
+// For each word of a text that has been put together, whether it's a number or part of one.
+pub fn find_numbers(written: [Written]) -> List<Bool> {
+  words_from(written, closes_gaps: false).map(word => word.is_number)
+}
+
 pub fn Reading.written(self) -> List<Written> {
   @words.map(word => Written { text: word.printed, line: word.line })
 }
