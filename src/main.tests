@@ -1106,3 +1106,13 @@ test "all leaves a number that isn't shown waiting, but can set it aside" {
       }
   })
 }
+
+test "everyday spellings of numbers aren't outvoted, but ब्याज is left to the vote" {
+  with_tool(() => {
+    odd = "जग्गा छ्यालीस रोपनी\nउमेर छ्यहत्तर वर्ष\nजरिवाना एक्काउन्न रुपैयाँ\nमिति दोस्रा दिनमा\n"
+      + "जम्मा ब्यालीस जना\nबाँकी व्याज तिर्नुहोला\n"
+    usual = "जग्गा छ्यासी रोपनी\nउमेर तिरहत्तर वर्ष\nजरिवाना एक्कासी रुपैयाँ\nमिति तेस्रा दिनमा\n"
+      + "जम्मा ब्यासी जना\nबाँकी ब्याज तिर्नुहोला\n"
+    expect read_as("p", [odd, usual, usual]) == "p: 5 doubtful passages, read by a, b, c\n"
+  })
+}
