@@ -1,6 +1,18 @@
 import ./helpers { Gap, page_of }
 
-fn listed_words() -> List<Text> { "{nepali} {english}".words().map(word => copy word) }
+// Each word on the program's lists, in every spelling that has to count.
+fn listed_words() -> List<Text> {
+  var words =
+    Set.of("{nepali} {english} तिरासी पहिला दोस्रा तेस्रा चौथा".words().map(word => copy word))
+  for word in words.keys() {
+    words.extend(["छ्य", "छिय"].map(everyday => word.replace("छय", everyday)))
+    words.add(word.replace("बय", "ब्य"))
+    words.add(word.replace("त्रि", "तिर"))
+    words.add(word.replace("एका", "एक्का"))
+  }
+
+  words.keys()
+}
 
 // Whether the clerk is asked about a number, wherever the odd one out is listed.
 fn is_asked(odd: Str, usual: Str) -> Bool {
@@ -161,8 +173,8 @@ test "no lookalike hides a number with its counting word or postposition" {
 }
 
 test "a Nepali number counts in the middle of a word" {
-  for word in nepali.words() {
-    if word != "छ" { expect is_spelled_out("मितिले{word}दिनभित्र") }
+  for word in listed_words() {
+    if word != "छ" and not word.is_ascii() { expect is_spelled_out("मितिले{word}दिनभित्र") }
   }
 }
 
@@ -217,6 +229,7 @@ test "the ordinary words of a notice are left to the vote" {
   notice = """
     नेपाल सरकार गृह मन्त्रालय जिल्ला प्रशासन कार्यालय विषयमा छलफल भएको सदस्य प्रतिनिधि छोरा छात्रवृत्ति
     विशेष विश्व आधारमा निवेदन जानकारी गराइन्छ गर्दछ गरिनेछ छन् छैन the money is often written
+    ब्याज ब्याजदर तिर तिरो तिरेको बयान व्यापार व्यास व्यवसाय व्यक्ति छ्याप छिया एक्कै त्रिशूली पहिले
     """
   expect notice.words().filter(word => is_spelled_out(word)) == []
 }
