@@ -67,6 +67,8 @@
 - A number that's spelled out, in Nepali or English, is a number. So is a word that has one in it,
   such as तीनमहिने, unless it's a listed lookalike such as छलफल. But छ directly before a danda on its
   line, with or without a space, means "is", and isn't one.
+- Where a number word has छय, बय, त्रि or एका, its spelling with छ्य or छिय, ब्य, तिर or एक्का counts too.
+  Other words that begin so, such as ब्याज and तिर, don't.
 - छ and the English numbers only count at the start of a word, or after punctuation in it. A number
   word doesn't count if a mark changes its last letter (छोरा), except as in सातौँ and सातै.
 - A mark that follows a space or a line break joins the word before it, on that word's line. After a

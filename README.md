@@ -86,8 +86,8 @@ passage is a stretch that goes to the clerk.
 - *Numbers.* If the page's saved readings differ in a stretch, and one of them has a number there,
   the stretch is doubtful until the clerk answers. Any word with a digit, 0 to 9 or ० to ९, is a
   number. Other scripts' digits, number words, and signs next to digits (%, +, -, − or a currency's,
-  even across lines) count once they're recognized. Recognizing them is only tested, and some
-  spellings of number words are missed, such as छ्यासी.
+  even across lines) count once they're recognized. Recognizing them is only tested. No list of
+  number words is complete, so a spelling that isn't on this one can be outvoted without a question.
 - *Agreement.* Two words agree just when Unicode holds them to be the same spelling (canonically
   equivalent). That this never makes two different digits the same is only tested. A stretch is only
   settled without the clerk if two readers agree on the version that's used. It's never doubtful if

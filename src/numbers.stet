@@ -38,7 +38,21 @@ const nepali = """
   सय हजार लाख करोड अर्ब अरब खर्ब खरब आधा डेढ साढे सवा पौने अढाई तिहाइ चौथाइ
   एउटा दुइटा दुवै पहिलो दोस्रो तेस्रो चौथो छैटौँ नवौँ प्रथम द्वितीय तृतीय चतुर्थ
   एउटै दोब्बर तेब्बर अर्ध द्वि द्वै त्रै त्रिवर्षीय चौमासिक पञ्च पन्च पंच षष्ठ सप्तम अष्टम नवम
+  तिरासी पहिला दोस्रा तेस्रा चौथा
   """
+
+// A number word counts with any of these too. Other words don't, so ब्याज and तिर are ordinary.
+const respellings: List<(Text, Text)> = [
+  ("छय", "छ्य"),
+  ("छय", "छिय"),
+  ("बय", "ब्य"),
+  ("त्रि", "तिर"),
+  ("एका", "एक्का"),
+]
+
+const respelled: List<Text> = respellings.flat_map(((listed, everyday)) => {
+  nepali.words().filter(word => word.contains(listed)).map(word => word.replace(listed, everyday))
+})
 
 const english = """
   zero one two three four five six seven eight nine ten eleven twelve thirteen fourteen fifteen
@@ -55,7 +69,7 @@ const lookalikes = """
 
 const postpositions = "को का की मा ले लाई बाट हरू"
 
-const number_words: List<Text> = folded_words("{nepali} {english}")
+const number_words: List<Text> = folded_words("{nepali} {respelled.join(" ")} {english}")
 const by_first_char: Map<Char, List<Text>> = number_words.group_by(word => word.char_list()[0])
 
 const ordinary_words: Set<Text> = Set.of(folded_words(lookalikes).flat_map(word => {
