@@ -1116,3 +1116,29 @@ test "everyday spellings of numbers aren't outvoted, but ब्याज is left
     expect read_as("p", [odd, usual, usual]) == "p: 5 doubtful passages, read by a, b, c\n"
   })
 }
+
+// The readers have १५, १६ and १५, and the clerk has answered A.
+fn with_answered_page(scene: fn()) {
+  with_tool(() => {
+    set_readers(["१५", "१६", "१५"].map(days => prints("म्याद {days} दिन भित्र")))
+    _ = run_command(read_page)
+    _ = run_command("review out", input: "A\n")
+    scene()
+  })
+}
+
+fn limit_file_size(bytes: Int) {
+  scenarios.main_host().edit_disk(disk => { disk.max_file_size = bytes })
+}
+
+test "an answer whose record had no room on the disk doesn't stay in the text" {
+  with_answered_page(() => {
+    limit_file_size(300)
+    expect run_command("review --again out", input: "B\n").exit_code == 2
+    limit_file_size(1 << 30)
+
+    expect run_command(read_page).stdout == "scans/p.png: 0 doubtful passages, read by a, b, c\n"
+    expect text() == "म्याद १५ दिन भित्र\n"
+    expect run_command("review --again out", input: "C\n").stderr == ""
+  })
+}
