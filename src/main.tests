@@ -383,9 +383,9 @@ test "--again lets the clerk change an answer" {
   })
 }
 
-fn page_files() -> List<Text?> {
-  ["text/p.png.txt", "doubts/p.png.txt", "records/p.png.json"].map(path => read_file("out/{path}"))
-}
+const page_paths: List<Text> = ["text/p.png.txt", "doubts/p.png.txt", "records/p.png.json"]
+
+fn page_files() -> List<Text?> { page_paths.map(path => read_file("out/{path}")) }
 
 test "a choice that would leave the page blank is refused, and changes nothing" {
   with_tool(() => {
@@ -1140,5 +1140,84 @@ test "an answer whose record had no room on the disk doesn't stay in the text" {
     expect run_command(read_page).stdout == "scans/p.png: 0 doubtful passages, read by a, b, c\n"
     expect text() == "म्याद १५ दिन भित्र\n"
     expect run_command("review --again out", input: "C\n").stderr == ""
+  })
+}
+
+// The page's files as they should be, which is as a folder with just its record gets them.
+fn files_from_record() -> List<Text?> {
+  write_file("fresh/records/p.png.json", read_file("out/records/p.png.json") else "")
+  _ = run_command(read_page.replace("out", "fresh"))
+  page_paths.map(path => read_file("fresh/{path}"))
+}
+
+// The first passage is answered and the second is waiting, so a reply can change or withdraw an
+// answer, or give a first one.
+fn fail_during_review(replies: Str) {
+  _ = run_command("review out", input: "c\n")
+  simulate(() => { _ = run_command("review out --again", input: replies) })
+}
+
+test "whatever fails during a reply, the next read leaves the text and the list as was saved" {
+  set_time_limit(120s)
+  with_read_page(() => {
+    fail_during_review(each("a\n", "x\n", "\nall = १५ मा\n"))
+    if each(false, true) { scenarios.power_loss() }
+    expect run_command(read_page).exit_code == 0 and page_files() == files_from_record()
+  })
+}
+
+test "whatever fails during a reply, a later one doesn't take the text for hand edited" {
+  set_time_limit(120s)
+  with_read_page(() => {
+    fail_during_review(each("a\n", "x\n"))
+    expect run_command("review out --again", input: "= ८ ३\n").stderr == ""
+    expect page_files() == files_from_record()
+  })
+}
+
+test "whatever fails during a reply, read leaves a correction that's then made by hand" {
+  set_time_limit(120s)
+  with_read_page(() => {
+    fail_during_review(each("a\n", "x\n"))
+
+    // Otherwise a later power cut could take the correction itself, which the test doesn't sync.
+    scenarios.power_loss()
+    write_file("out/text/p.png.txt", "वडा ९ मा १६ दिन\n")
+    expect run_command(read_page).exit_code == 0 and text() == "वडा ९ मा १६ दिन\n"
+  })
+}
+
+test "whatever fails during a reply, a correction by hand that says the same stays" {
+  with_read_page(() => {
+    write_file("out/text/p.png.txt", "वडा ८ मा १६ दिन\n")
+    simulate(() => { _ = run_command("review out", input: "c\n") })
+    expect run_command(read_page).exit_code == 0 and text() == "वडा ८ मा १६ दिन\n"
+  })
+}
+
+test "a correction by hand stays even if an earlier answer, or one that failed, had that text" {
+  with_answered_page(() => {
+    denied = each("text/p.png.txt", "doubts/p.png.txt", "records/p.png.json", "nothing")
+    scenarios.main_host().edit_disk(disk => { disk.denied = ["out/{denied}"] })
+    _ = run_command("review --again out", input: "B\n")
+    scenarios.main_host().edit_disk(disk => { disk.denied = [] })
+
+    corrected = if denied == "nothing" { "म्याद १५ दिन भित्र\n" } else { "म्याद १६ दिन भित्र\n" }
+    write_file("out/text/p.png.txt", corrected)
+    expect run_command(read_page).exit_code == 0 and text() == corrected
+  })
+}
+
+test "a reply that's cut short while its page is being read again is mended by that read" {
+  set_time_limit(120s)
+  with_tool(() => {
+    slow = Script { steps: [:sleep(5m), :stdout("वडा ८")] }
+    set_readers([prints("वडा ३"), slow, crashes()])
+    _ = start_command(read_page).wait_for_exit(10m)
+    reading = start_command(read_page)
+    scenarios.wait(5s)
+    simulate(except: [:power_loss], () => { _ = run_command("review out", input: "b\n") })
+    _ = reading.wait_for_exit(10m)
+    expect page_files() == files_from_record()
   })
 }
