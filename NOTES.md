@@ -20,6 +20,8 @@
 9. Apart from the passage that's shown, `all` never changes one that has been answered or set aside.
 10. The count that `all` prints is of the passages whose reply has been saved.
 11. No reply settles a number in a passage that isn't shown.
+12. After `read` reports a page, its text has the saved answers, unless someone has corrected it by
+    hand.
 
 ## Other rules
 - Two readers outvote one on anything but a number. But if two have nothing where the third has
@@ -94,3 +96,8 @@
 - If two clerks answer or set aside the same passage at once, the first reply stands and the second
   clerk is told.
 - If a text was edited by hand, it's copied to edited/ before an answer or a new reading replaces it.
+- A reply that fails puts the text and the list back as they were saved. If it can't, or is killed,
+  the next `read` of that scan does. Until then, a text that's exactly the one from before or after
+  that reply isn't taken as edited by hand.
+- A text that an earlier release's failed reply left can't be told from one that was edited by hand.
+  Remove it, and `read` writes it again.

@@ -62,6 +62,9 @@ interruption. `--jobs` reads several pages at once. A reader that takes over `--
 minutes) or prints over `--max-bytes` (4 MiB) has failed. A clerk can review while pages are being
 read.
 
+Run `read` after a review that was cut short, too. It makes each text and list match the saved
+answers, but leaves a text that was corrected by hand. It tells them apart by the checksums in sums/.
+
 The exit code is 1 if some page couldn't be read, or lacks a vote because a reader failed, or has a
 damaged record. It's 2 for a mistake in the command line or a folder that can't be used, and 101 if
 `read` couldn't print its summary. Doubts aren't errors.
@@ -129,6 +132,7 @@ would stop the program.
 - Which readers are called, which output counts as nothing, and stopping readers with all that they
   started.
 - That saved answers survive crashes and power cuts, and other clerks and runs at the same time.
+- That `read` mends a text and a list after a reply that failed, and leaves a correction by hand.
 - That records from earlier releases still open with their answers.
 - How good the alignment is. On made-up pages with about 6% of the words and 2% of the lines damaged
   by each reader, the result has a quarter of the best reader's errors, and one doubt for every 50

@@ -99,3 +99,22 @@ test "a repeated decision goes by the saved page, which another clerk may have a
   expect out.answer_alike(each("p", "removed"), question, :set_aside) == 0
   expect io.read_text("out/text/p.txt") == "edited"
 }
+
+test "a page that stays when it's read again loses the text of a reply that was killed meanwhile" {
+  out = Folder.create("out")
+  saved = out.add("p", record_of(["३", "८"]))
+  var unsaved = copy saved
+  unsaved.answer(0, :chosen(1))
+  out.prepare_for_text("p", "८\n")
+  out.save_text("p", unsaved)
+
+  expect out.add("p", record_of(["३", "८"])) == saved and io.read_text("out/text/p.txt") == "३\n"
+}
+
+test "a text whose record was removed is kept when the page is read afresh" {
+  out = Folder.create("out")
+  _ = out.answer("p", out.add("p", record_of(["३", "८"])), 0, :chosen(1))
+  io.remove("out/records/p.json")
+  _ = out.add("p", record_of(["३", "८"]))
+  expect io.read_text(out.edited_path("p", "८\n")) == "८\n"
+}

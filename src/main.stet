@@ -21,7 +21,8 @@ claim never uses files except [
   folder.Folder.save_text,
   folder.Folder.save_doubts,
   folder.Folder.save_record,
-  folder.Folder.keep_hand_edits,
+  folder.Folder.save_sums,
+  folder.Folder.keep_hand_edit,
 ]
 
 // Every record is saved by way of one of these three, whose claims keep the clerk's answers.

@@ -1217,7 +1217,9 @@ test "a reply that's cut short while its page is being read again is mended by t
     reading = start_command(read_page)
     scenarios.wait(5s)
     simulate(except: [:power_loss], () => { _ = run_command("review out", input: "b\n") })
-    _ = reading.wait_for_exit(10m)
+
+    // A simulated crash kills this run too, and then it's the next that reports the page.
+    if reading.wait_for_exit(10m) == 137 { _ = start_command(read_page).wait_for_exit(10m) }
     expect page_files() == files_from_record()
   })
 }
