@@ -1223,3 +1223,38 @@ test "a reply that's cut short while its page is being read again is mended by t
     expect page_files() == files_from_record()
   })
 }
+
+test "a speck doesn't move an amount or a name to another row, or join two rows" {
+  with_tool(() => {
+    specked = "राम मगर\n| सीता थापा ७००\nहरि राई |\nगीता शर्मा\nकृष्ण तामाङ\nर शिव गुरुङ\nवडा नं. ५\n"
+    right = "राम मगर ५००\nसीता थापा ७००\nहरि राई\nगीता शर्मा\nकृष्ण तामाङ गोरखा\nशिव गुरुङ\nवडा नं. ५\n"
+    run_together = right.replace("राई\n", "राई ").replace("५\n", "६\n")
+    expect read_as("p", [specked, run_together, right])
+      == "p: 2 doubtful passages, read by a, b, c\n"
+    expect run_command("review out", input: each("B\nA\n", "= ५००\nA\n")) == CommandResult {
+      stdout: """
+
+        p
+        Line 1: the readers disagree about a number
+          राम मगर [?] सीता थापा ७०० हरि
+           A) a: |
+          *B) b: ५००
+           C) c: ५००
+        {prompt}Saved.
+
+        p
+        Line 7: the readers disagree about a number
+          शिव गुरुङ वडा नं. [?]
+          *A) a: ५
+           B) b: ६
+           C) c: ५
+        {prompt}Saved.
+
+        0 doubtful passages left
+
+        """,
+    }
+
+    expect text_of("p") == right
+  })
+}
