@@ -199,3 +199,126 @@ test "wherever the marks stray and whatever the clerk answers, each letter keeps
   shown = text_of(page).words().map(word => word.chars.filter(c => c is '\u{900}'..='\u{97f}'))
   expect shown == ["यो", "सूचना", "जारी"].map(word => word.char_list())
 }
+
+// What one reader makes of a word of a list, and how many line breaks it has after that.
+type Fate = kept | missed | misread
+data Seen { fate: Fate, breaks: Int }
+
+// No word is damaged by more than one reader. Each may join two rows, or add a break.
+fn made_up_list(edit rng: random.Rng, size: Int) -> List<List<Seen>> {
+  var all: List<List<Seen>> = [[], [], []]
+  for _ in 0..size {
+    usual = [0, 0, 1, 1, 2][rng.below(5)]
+    damaged_by = rng.below(6)
+    for reader in 0..3 {
+      fate = if reader == damaged_by { Fate.all[1 + rng.below(2)] } else { Fate.kept }
+      all[reader].push(Seen { fate, breaks: if rng.below(4) == 0 { rng.below(3) } else { usual } })
+    }
+  }
+
+  all
+}
+
+// A speck goes on the line of the word before it or after it.
+fn printed(edit rng: random.Rng, words: [Text], seen: [Seen], specks: [Text]) -> Text {
+  var text = ""
+  for at, word in words {
+    text.add(match seen[at].fate {
+      :kept => word
+      :missed => ""
+      :misread => "{word}\u{902}"
+    })
+
+    gap = separator(seen[at].breaks)
+    speck = if rng.below(3) == 0 { rng.choice(specks) else "" } else { "" }
+    text.add(if rng.below(2) == 0 { " {speck}{gap}" } else { "{gap}{speck} " })
+  }
+
+  text
+}
+
+// The ticket's rule, for the gap after a word. It knows nothing of specks.
+fn expected_breaks(all: [List<Seen>], at: Int) -> Int {
+  having = all.filter(seen => seen[at].fate != :missed and seen[at + 1].fate != :missed)
+  exact = having.filter(seen => seen[at].fate == :kept and seen[at + 1].fate == :kept)
+  first = having[0][at].breaks
+  [one, other] = exact.map(seen => seen[at].breaks)[..] else return first
+  first.clamp(min(one, other), max(one, other))
+}
+
+test "whatever specks a reader has, each word is on the line that the readers' words give it" {
+  var rng = random.new(each(1, 2, 3))
+  for _ in 0..500 {
+    var words = copy long_words
+    rng.shuffle(edit words)
+    words.truncate(2 + rng.below(6))
+    all = made_up_list(edit rng, words.size)
+    specked = rng.below(3)
+    texts = List.filled_by(3, reader => {
+      specks: List<Text> = if reader == specked { ["|", "~~", "।", "र", "झि", "७"] } else { [] }
+      "नामावली\n{printed(edit rng, words, all[reader], specks)}"
+    })
+
+    // The clerk picks the first reader that has no speck and no misreading there.
+    var page = page_of(texts.map(text => text[..]))
+    for stretch in page.open_doubts() {
+      versions = page.versions(stretch).map(version => version.map(word => word.text))
+      right = words.filter(word => versions.any(version => version.has(word)))
+      page.answer(stretch, :chosen(versions.find(right) else panic("nobody is right in {texts}")))
+    }
+
+    var expected = copy words[0]
+    for at in 1..words.size {
+      expected.add("{separator(expected_breaks(all, at - 1))}{words[at]}")
+    }
+
+    expect (texts, text_of(page).trim_prefix("नामावली").trim()) == (texts, expected[..])
+  }
+}
+
+// The text once the clerk has chosen the second reader for every doubt.
+fn after_choosing_b(texts: [Str]) -> Text {
+  var page = page_of(texts)
+  for stretch in page.open_doubts() { page.answer(stretch, :chosen(1)) }
+  text_of(page)
+}
+
+test "a speck in place of a word doesn't move it, even with just two readers" {
+  right = "राम मगर ५००\nसीता थापा\n"
+  speck = each("|", "~~", "र", "७")
+  specked = each("राम मगर\n_ सीता थापा", "राम मगर ५०० _\nथापा", "राम मगर\n_\nसीता थापा")
+  expect after_choosing_b([specked.replace("_", speck), right]) == right
+}
+
+test "a misread word still shows where the line breaks, unless two readers know better" {
+  (misread, word) = each(("राइ", "राई"), ("५", "६"))
+  (first, second, third, used) = each(
+    ("\n", " ", "\n", "\n"),
+    (" ", "\n", " ", " "),
+    ("\n", " ", " ", " "),
+    (" ", "\n", "\n", "\n"),
+    (" ", "\n\n", "\n", "\n"),
+  )
+
+  texts = ["हरि {misread}{first}गीता", "हरि {word}{second}गीता", "हरि {word}{third}गीता"]
+  expect after_choosing_b(texts.map(text => text[..])) == "हरि {word}{used}गीता\n"
+}
+
+test "a speck with a line to itself neither makes a blank line nor fills one" {
+  gap = each("\n", "\n\n")
+  third = each("राम मगर{gap}सीता थापा", "राम मगर\n|\nसीता थापा", "राम")
+  expect after_choosing_b(["राम मगर\n~\nसीता थापा", "राम मगर{gap}सीता थापा", third])
+    == "राम मगर{gap}सीता थापा\n"
+  expect after_choosing_b(["राम मगर\n~\nसीता थापा", "राम मगर\nथापा", "राम\nसीता थापा"])
+    == "राम मगर\nसीता थापा\n"
+}
+
+test "words that only the first reader has don't break a line that the others have whole" {
+  whole = "राम मगर ५००\n"
+  expect after_choosing_b(["राम मगर\nवडा कार्यालय\n५००", whole, whole]) == whole
+}
+
+test "a reader that missed a passage's first word doesn't place it by the second" {
+  texts = ["यो जानकारी\n\nसरकार", "यो जानकारी\nसूचना सरकार", "यो जानकारी\nसूचना |"]
+  expect after_choosing_b(texts) == "यो जानकारी\nसूचना सरकार\n"
+}
