@@ -22,6 +22,7 @@
 11. No reply settles a number in a passage that isn't shown.
 12. After `read` reports a page, its text has the saved answers, unless someone has corrected it by
     hand.
+13. A speck that's left out of the text never moves a word to another line.
 
 ## Other rules
 - Two readers outvote one on anything but a number. But if two have nothing where the third has
@@ -79,7 +80,14 @@
 - Number words are looked for in the closed word. But one that a strayed ि follows still counts, as in
   `पाँच िदन`, since that sign may belong to the next letter.
 - Line breaks aren't voted on or asked about. They follow the first listed reader that has the words
-  on both sides. Runs of spaces, and of blank lines, become one.
+  on both sides, whatever specks it has between them. Inside one stretch, they're those of the version
+  that's used. Runs of spaces, and of blank lines, become one.
+- A speck is punctuation, or a word of one letter or digit. A reader that has one in place of either
+  word has no say in that break, unless it's one digit for another, or the word was typed and no
+  reader has more there. One that misread either word, or has whole words between them, has its say,
+  but can't overrule two that have just those words.
+- A line with nothing on it that's used is left blank if no reader with a say has less than a line
+  there, and one has a blank line or every reader has a say.
 - Two readers may be listed alone, and then every difference goes to the clerk. The same command
   can't be listed twice.
 - A page is known by its scan's file name. A different scan of the same name is refused.
@@ -89,9 +97,10 @@
 - When a page is read again, a reader's new reading replaces its old one. Other readers' old readings
   still vote, if they differ from the new ones and that makes at most three. If a number would be
   dropped for lack of room, the saved page stays, and the run says so.
-- A saved page keeps the words, gaps and stretches that it was read with. Its doubts follow today's
-  rules, and a `read` that skips it brings its list up to date. If it's read again, the old readings
-  that still vote have their gaps closed. A word that was saved with a gap is typed with that gap.
+- A saved page keeps the words, gaps and stretches that it was read with. Its doubts and line
+  breaks follow today's rules, and a `read` that skips it brings its list up to date, and its text
+  unless that was edited by hand. If it's read again, the old readings that still vote have their gaps
+  closed. A word that was saved with a gap is typed with that gap.
 - An answer stands even if its passage would no longer be asked about, and `--again` still offers it.
 - If two clerks answer or set aside the same passage at once, the first reply stands and the second
   clerk is told.

@@ -81,8 +81,7 @@ passage is a stretch that goes to the clerk.
 - *Words.* Each text in text/ is written with the typed or chosen version of every stretch, in order.
   Each of its words was printed by one of that page's readers, or is such a word with its gaps closed
   (`सूचन ा` becomes `सूचना`). Closing changes nothing but spaces. Which gaps close, and finding the
-  spaces in a reader's output, are only tested. Nothing is proved about which line a word is on, and
-  it can end up on the wrong one without a question (see REVIEWS.md).
+  spaces in a reader's output, are only tested. Nothing is proved about which line a word is on.
 - *Typing.* A typed word with a digit was read in that very passage.
 - *Setting aside.* A passage that's set aside is still doubtful. Reading its page again only forgets
   that it was set aside if the readings have changed.
@@ -129,6 +128,8 @@ would stop the program.
   which only one reader found is asked about, and that the list and `review` show every open doubt
   with every reading.
 - That a line which two readers have isn't overruled in both without a question (see below).
+- That line breaks follow the first listed reader with the words on both sides, and that a speck which
+  is left out moves no word. They aren't voted on, so that reader's wrong break stays, unasked.
 - Which readers are called, which output counts as nothing, and stopping readers with all that they
   started.
 - That saved answers survive crashes and power cuts, and other clerks and runs at the same time.

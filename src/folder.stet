@@ -316,8 +316,12 @@ fn Folder.save_record(self, name: Str, record: Record) {
 // text that a failed save left. sums/ has the SHA-256 of each text that this program may have left
 // there. Unless a save is unfinished, that's only the saved page's.
 fn Folder.own_sums(self, name: Str, saved: Page) -> List<Text> {
-  noted = read_if_there(@sums_path(name)) else []
-  var sums = noted.utf8_lossy().words().map(sum => copy sum)
+  var sums: List<Text> = if read_if_there(@sums_path(name)) is some(noted) {
+    noted.utf8_lossy().words().map(sum => copy sum)
+  } else {
+    [sum_of(transcript.text_of_earlier_release(saved))]
+  }
+
   sums.push_unique(sum_of(transcript.text_of(saved)))
   sums
 }

@@ -1,5 +1,6 @@
 // The combined transcription of a page.
 import ./answers { Breaks, breaks }
+import ./layout { Side }
 import ./letters
 import ./page { Page }
 import ./readings { printed_words }
@@ -66,17 +67,18 @@ pub fn Wording.of(page: Page, stretch: Size) -> Wording {
   }
 }
 
-pub fn Transcript.of(page: Page) -> Transcript {
+pub fn Transcript.of(page: Page, as_earlier_release: Bool = false) -> Transcript {
   claim every word in result.words { was_read(page, word.text) }
   claim result.words.map(word => word.text) == chosen_words(page, page.stretch_count())
 
   var words = List<Placed>(), starts: List<Size> = [0], line = 1
-  var previous: Size? = none
+  var previous: Side? = none
   var typed_breaks = 0  // Those that the clerk has put after the last word.
   for stretch in 0..page.stretch_count() {
     invariant words.map(word => word.text) == chosen_words(page, stretch)
 
     wording = Wording.of(page, stretch)
+    side = Side { stretch, words: wording.words.map(word => word.text) }
     for at, word in wording.words {
       invariant words.map(each => each.text)
         == chosen_words(page, stretch) + wording.words[..at].map(each => each.text)
@@ -85,14 +87,20 @@ pub fn Transcript.of(page: Page) -> Transcript {
         line += word.breaks_before
       } else if previous is some(earlier) {
         typed = max(typed_breaks, word.breaks_before)
-        line += if typed > 0 { typed } else { breaks_between(page, earlier, stretch) }
+        line += if typed > 0 {
+          typed
+        } else if as_earlier_release {
+          layout.breaks_in_earlier_release(page, earlier.stretch, stretch)
+        } else {
+          layout.breaks_between(page, earlier, side)
+        }
       }
 
       words.push(Placed { text: word.text, line })
     }
 
     if not wording.words.is_empty() {
-      previous = stretch
+      previous = side
       typed_breaks = 0
     }
 
@@ -101,22 +109,6 @@ pub fn Transcript.of(page: Page) -> Transcript {
   }
 
   Transcript { words, starts }
-}
-
-// A reader that missed the first word of a line seems to break it in the wrong place. So this goes
-// by a reader that has words in both stretches, and the fewest in between.
-fn breaks_between(page: Page, earlier: Size, later: Size) -> Int {
-  cuts = page.cuts
-  var witnesses = List<Size>()
-  for reader in 0..page.readings.size {
-    if [earlier, later].all(at => cuts[at][reader] < cuts[at + 1][reader]) {
-      witnesses.push(reader)
-    }
-  }
-
-  reader = witnesses.min_by(each => cuts[later][each] - cuts[earlier + 1][each]) else return 1
-  words = page.readings[reader].words
-  breaks(words[cuts[later][reader]].line - words[cuts[earlier + 1][reader] - 1].line)
 }
 
 // Whether all that stands between the spaces of `text` was printed by one of the page's readers,
@@ -146,6 +138,11 @@ pub fn text_of(page: Page) -> Text {
   }
 
   transcript.text()
+}
+
+// What a release from before sums/ would have put there.
+pub fn text_of_earlier_release(page: Page) -> Text {
+  Transcript.of(page, as_earlier_release: true).text()
 }
 
 proof fn read_words_were_printed(page: Page, text: Text) {
