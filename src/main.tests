@@ -1258,3 +1258,25 @@ test "a speck doesn't move an amount or a name to another row, or join two rows"
     expect text_of("p") == right
   })
 }
+
+test "a number that a reader finds on its second try goes to the clerk, and the run says so" {
+  with_tool(() => {
+    misspelled = prints("म्याद १५ दिन भित्र नीवेदन\n")
+    set_readers([prints("म्याद १५ दिन भित्र निवेदन\n"), misspelled, crashes()])
+    expect run_command(read_page).stdout == "scans/p.png: 1 doubtful passage, read by a, b\n"
+
+    set_readers([prints("म्याद १६ दिन भित्र निवेदन\n"), misspelled, crashes()])
+    expect run_command(read_page) == CommandResult {
+      exit_code: 1,
+      stdout: "scans/p.png: 2 doubtful passages, read by a, b\n",
+      stderr: """
+        three-readings: scans/p.png: c has no vote: it exited with code 139
+        three-readings: p.png: a's numbers differ between tries: it had १५, and now has १६
+
+        """,
+    }
+
+    shown = run_command("review out", input: "B\nA\n").stdout
+    expect shown.contains("*A) a: १६\n   B) b: १५\n") and text() == "म्याद १५ दिन भित्र निवेदन\n"
+  })
+}
