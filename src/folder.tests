@@ -149,3 +149,14 @@ test "an answer doesn't take the last release's line breaks for a correction by 
   _ = out.answer("p", page, page.open_doubts()[0], :chosen(1))
   expect io.read_text("out/text/p.txt") == two_rows and not io.exists("out/edited")
 }
+
+test "other readers' readings don't replace the saved ones unless the page gains a vote" {
+  out = Folder.create("out")
+  saved = out.add("p", record_of(["राम मगर\nसीता थापा", "राम मगर\nसीता थपा"]))
+  others = [("c", "राम मगर"), ("d", "राम मगार")].filter_map(((name, text)) => {
+    readings.Reading.of(name, text)
+  })
+
+  page = Page.combine(others) else panic("it has readings")
+  expect out.add("p", Record { scan_sha256: "00", page }) == saved
+}

@@ -1280,3 +1280,47 @@ test "a number that a reader finds on its second try goes to the clerk, and the 
     expect shown.contains("*A) a: १६\n   B) b: १५\n") and text() == "म्याद १५ दिन भित्र निवेदन\n"
   })
 }
+
+// What a reader does on one try.
+table Try   | output: Str | number: Str {
+  fifteen   | "१५ दिन"    | "१५"
+  misspells | "१५ दीन"    | "१५"
+  sixteen   | "१६ दिन"    | "१६"
+  crashes   | ""          | ""
+}
+
+// The readers that were called and didn't fail. The third is only called if it's needed.
+fn read_with(tries: [Try; 3]) -> (CommandResult, List<(Str, Try)>) {
+  set_readers(tries.map(one => if one is :crashes { crashes() } else { prints(one.output) }))
+  called = if tries[0] == tries[1] and tries[0] is not :crashes { 2 } else { 3 }
+  heard = List.filled_by(called, at => (["a", "b", "c"][at], tries[at]))
+  (run_command(read_page), heard.filter(((_, one)) => one is not :crashes))
+}
+
+test "whatever two tries find, a reader's new numbers are reported, and used if no vote is lost" {
+  first = [each(Try.fifteen, :crashes), each(Try.misspells, :sixteen, :crashes), Try.crashes]
+  second = [each(Try.all), each(Try.all), each(Try.all)]
+  with_tool(() => {
+    (_, before) = read_with(first)
+    (result, after) = read_with(second)
+    changed = after.filter(((name, now)) => {
+      before.any(((other, then)) => other == name and then.number != now.number)
+    })
+
+    for name in ["a", "b", "c"] {
+      expect result.stderr.contains("{name}'s numbers differ")
+        == changed.any(((other, _)) => other == name)
+    }
+
+    // An old reading that's just like another reader's new one has no vote.
+    loses_vote = before.any(((name, then)) => {
+      not after.any(((other, _)) => other == name) and after.any(((_, now)) => now == then)
+    })
+
+    if loses_vote or after.is_empty() { return }
+    record = read_file("out/records/p.png.json") else ""
+    for (name, now) in after {
+      expect record.contains("\"reader\":\"{name}\",\"text\":\"{now.output}\"")
+    }
+  })
+}
