@@ -97,6 +97,10 @@
 - When a page is read again, a reader's new reading replaces its old one. Other readers' old readings
   still vote, if they differ from the new ones and that makes at most three. If a number would be
   dropped for lack of room, the saved page stays, and the run says so.
+- A try that neither finishes a page nor gains it a vote still replaces its readings, unless it would
+  lose a vote, or has only the same output under another reader's name.
+- If a reader's numbers differ from those in its saved reading, the run says so on standard error,
+  whichever reading is kept. That doesn't change the exit code.
 - A saved page keeps the words, gaps and stretches that it was read with. Its doubts and line
   breaks follow today's rules, and a `read` that skips it brings its list up to date, and its text
   unless that was edited by hand. If it's read again, the old readings that still vote have their gaps

@@ -62,6 +62,9 @@ interruption. `--jobs` reads several pages at once. A reader that takes over `--
 minutes) or prints over `--max-bytes` (4 MiB) has failed. A clerk can review while pages are being
 read.
 
+A page that lacks a vote is read again by the next run. If a reader's numbers have changed, `read`
+says so on standard error. Check those against the scan, since only one try gets a vote.
+
 Run `read` after a review that was cut short, too. It makes each text and list match the saved
 answers, but leaves a text that was corrected by hand. It tells them apart by the checksums in sums/.
 
@@ -99,8 +102,9 @@ passage is a stretch that goes to the clerk.
 - *Failed readers.* Every reading that votes has words in it, and output is only made into a reading
   if its command exited with 0 and all of it arrived.
 - *Reading again.* A saved page is only replaced if each of its readers still has a vote, or had the
-  same numbers as one that does. That the two tries' readings are put together is only tested. If one
-  reader gives different numbers on two tries, only one try is kept, and nobody is told.
+  same numbers as one that does. That the two tries' readings are put together, and that new
+  ones are used if no vote is lost, are only tested. If one reader gives different numbers on two
+  tries, only one try is kept. That `read` then says so is only tested too.
 - *Answers.* The page's record is safely on disk before the clerk is told that an answer is saved, or
   that a passage is set aside. Saving one passage's answer changes no other, and a page with a typed
   or chosen answer isn't replaced by a new reading. If a record from this release opens, it has the

@@ -8,7 +8,7 @@ import tasks
 import ./folder { Conflict, Folder }
 import ./page { Page }
 import ./readers { Limits, Reader }
-import ./readings { Reading, agree }
+import ./readings { Reading }
 import ./record { Record }
 import ./report
 
@@ -76,10 +76,8 @@ const unused_readings: Text = "this try found other numbers, but the saved readi
 // A reader that only succeeded on an earlier try keeps its vote, if there's room for all such. One
 // that agrees with a new reading is left out, since it may be the same command by another name.
 fn Batch.with_earlier(self, fresh: [Reading], earlier: [Reading]) -> List<Reading> {
-  missing = earlier.map(reading => reading.renewed()).filter(reading => {
-    not fresh.any(other => other.reader == reading.reader or agree(other.words, reading.words))
-  })
-
+  missing =
+    earlier.map(reading => reading.renewed()).filter(reading => not reading.is_replaced_by(fresh))
   if fresh.size + missing.size > 3 { return fresh }
   (fresh + missing).sorted_by(reading => {
     @readers.find_where(reader => reader.name == reading.reader) else @readers.size

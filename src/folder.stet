@@ -8,7 +8,7 @@ import ./answers { Answer, settles }
 import ./decision { Decision }
 import ./page { Page }
 import ./readers
-import ./readings
+import ./readings { Reading }
 import ./record { Record }
 import ./report
 import ./transcript
@@ -104,8 +104,26 @@ fn may_replace(earlier: Page, page: Page) -> Bool {
 
   is_better = readers.wanted(page.readings) == 0 or page.readings.size > earlier.readings.size
   needs_rereading(earlier)
-    and is_better
+    and (is_better or is_update(earlier.readings, page.readings))
     and earlier.readings.all(reading => reading.is_covered_by(page.readings))
+}
+
+// Whether a try has found something new, and loses no vote. The same output under a new name may be
+// from the same command, so that's neither.
+fn is_update(earlier: [Reading], later: [Reading]) -> Bool {
+  claim if result { earlier != later }
+
+  has_news = later.any(reading => {
+    if earlier.any(other => other.reader == reading.reader) {
+      not earlier.any(other => other.reader == reading.reader and other.text == reading.text)
+    } else {
+      not earlier.any(other => other.text == reading.text)
+    }
+  })
+
+  has_news
+    and later.size == earlier.size
+    and earlier.all(reading => reading.renewed().is_replaced_by(later))
 }
 
 // Saves a page that has just been read, unless the one that's there should stay. Returns the one
@@ -135,11 +153,14 @@ pub fn Folder.add(self, name: Str, record: Record) -> Page {
   }
 
   _lock = @lock()
-  if @page_for(name, record.scan_sha256) is some(earlier)
-      and not may_replace(earlier, record.page) {
-    // A reply may have been cut short while the readers were at work.
-    @mend(name, earlier)
-    return earlier
+  if @page_for(name, record.scan_sha256) is some(earlier) {
+    stays = not may_replace(earlier, record.page)
+    report.changed_numbers(name, earlier, record.page, stays)
+    if stays {
+      // A reply may have been cut short while the readers were at work.
+      @mend(name, earlier)
+      return earlier
+    }
   }
 
   @save(name, record, withdraws: false)

@@ -38,10 +38,11 @@ test "a list that's missing, or that lacks one of the record's doubts, is put ri
   expect io.read_text("out/doubts/p.txt").contains("A) a: तीनमहिने")
 }
 
-test "a page is only replaced if it was short of readings, and now has more" {
+test "a page is only replaced if it was short of readings, and loses none" {
   out = Folder.create("out")
   _ = out.add("p", record_of(["क", "ख"]))
   expect out.add("p", record_of(["ग"])) == page_of(["क", "ख"])
+  expect out.add("p", record_of(["ख", "क"])) == page_of(["ख", "क"])
   expect out.add("p", record_of(["क", "ख", "ख"])) == page_of(["क", "ख", "ख"])
   expect out.add("p", record_of(["ग", "ग"])) == page_of(["क", "ख", "ख"])
 }
@@ -153,9 +154,8 @@ test "an answer doesn't take the last release's line breaks for a correction by 
 test "other readers' readings don't replace the saved ones unless the page gains a vote" {
   out = Folder.create("out")
   saved = out.add("p", record_of(["राम मगर\nसीता थापा", "राम मगर\nसीता थपा"]))
-  others = [("c", "राम मगर"), ("d", "राम मगार")].filter_map(((name, text)) => {
-    readings.Reading.of(name, text)
-  })
+  others =
+    [("c", "राम मगर"), ("d", "राम मगार")].filter_map(((name, text)) => { Reading.of(name, text) })
 
   page = Page.combine(others) else panic("it has readings")
   expect out.add("p", Record { scan_sha256: "00", page }) == saved

@@ -1324,3 +1324,13 @@ test "whatever two tries find, a reader's new numbers are reported, and used if 
     }
   })
 }
+
+test "new numbers that would cost the page a vote aren't used, and the run says so" {
+  with_tool(() => {
+    _ = read_with([:fifteen, :sixteen, :crashes])
+    (result, _) = read_with([:sixteen, :crashes, :crashes])
+    expect result.stdout == "scans/p.png: 1 doubtful passage, read by a, b\n"
+    expect result.stderr.contains("it had १५, and now has १६, but the saved readings stay\n")
+    expect text() == "१५ दिन\n"
+  })
+}

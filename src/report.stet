@@ -2,7 +2,7 @@
 import io
 import printf
 import ./page { Page }
-import ./readings { joined }
+import ./readings { Word, agree, joined }
 import ./transcript { Placed, Transcript, Wording }
 import ./typing { line_break }
 
@@ -55,8 +55,11 @@ pub fn passage(page: Page, transcript: Transcript, stretch: Size) -> Text {
 
 fn row(is_used: Bool, label: Str, source: Str, words: Str) -> Text {
   star = if is_used { "*" } else { " " }
-  text = if words.is_empty() { "(nothing)" } else { words }
-  indented("{star}{label}) {source}: {text}")
+  indented("{star}{label}) {source}: {or_nothing(words)}")
+}
+
+fn or_nothing(words: Str) -> Str {
+  if words.is_empty() { "(nothing)" } else { words }
 }
 
 fn as_typed(wording: Wording) -> Text {
@@ -68,6 +71,32 @@ fn words_text(words: [Placed]) -> Text { words.map(word => word.text).join(" ") 
 
 // A reader's output mustn't be able to control the clerk's terminal.
 fn indented(line: Str) -> Text { "  {printf.replace_control_chars(line)}\n" }
+
+// Only one of a reader's tries has a vote, so the clerk's list can't show that they differ.
+pub fn changed_numbers(name: Str, saved: Page, later: Page, saved_stays: Bool) {
+  outcome = if saved_stays { ", but the saved readings stay" } else { "" }
+  for reading in later.readings {
+    earlier = saved.readings.first_where(other => other.reader == reading.reader) else continue
+    (before, after) = (earlier.numbers(), reading.numbers())
+    if agree(before, after) { continue }
+    change = "{reading.reader}'s numbers differ between tries: {difference(before, after)}"
+    problem(name, change + outcome)
+  }
+}
+
+// Leaves out what they both begin and end with.
+fn difference(before: [Word], after: [Word]) -> Text {
+  shorter = min(before.size, after.size)
+  var head = 0, tail = 0
+  while head < shorter and before[head].key == after[head].key { head += 1 }
+  while head + tail < shorter
+      and before[before.size - 1 - tail].key == after[after.size - 1 - tail].key {
+    tail += 1
+  }
+
+  (had, has) = (before[head..before.size - tail], after[head..after.size - tail])
+  "it had {or_nothing(joined(had))}, and now has {or_nothing(joined(has))}"
+}
 
 pub fn problem(subject: Str, message: Str) {
   io.print_error(printf.replace_control_chars("three-readings: {subject}: {message}"))

@@ -72,3 +72,15 @@ test "a typed answer is the last row, and the only one with a star" {
   expect passage(page, Transcript.of(page), 0)
     .ends_with("\n   A) a: राम\n   B) b: सीता\n  *=) typed: {shown}\n")
 }
+
+test "a change in a reader's numbers is shown without those that stay the same" {
+  (before, after, shown) = each(
+    ("३ १५ ८", "३ १६ ८", "it had १५, and now has १६"),
+    ("३ ३", "३", "it had ३, and now has (nothing)"),
+    ("३ ८", "३ पाँच ८", "it had (nothing), and now has पाँच"),
+    ("३ ८ ९", "८ ३ ९", "it had ३ ८, and now has ८ ३"),
+  )
+
+  tries = page_of([before, after]).readings
+  expect difference(tries[0].numbers(), tries[1].numbers()) == shown
+}
