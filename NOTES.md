@@ -86,8 +86,8 @@
   word has no say in that break, unless it's one digit for another, or the word was typed and no
   reader has more there. One that misread either word, or has whole words between them, has its say,
   but can't overrule two that have just those words.
-- A line with nothing on it that's used is left blank if no reader with a say has less than a line
-  there, and one has a blank line or every reader has a say.
+- A line that's all left out leaves a blank one only if each reader with a say has a line there too,
+  and either one of those is blank or all the readers have a say.
 - Two readers may be listed alone, and then every difference goes to the clerk. The same command
   can't be listed twice.
 - A page is known by its scan's file name. A different scan of the same name is refused.

@@ -26,7 +26,8 @@ claim never uses files except [
 ]
 
 // Every record is saved by way of one of these three, whose claims keep the clerk's answers.
-claim never uses folder.Folder.save_record except [folder.Folder.save]
+claim never uses folder.Folder.save_record except [folder.Folder.save_files]
+claim never uses folder.Folder.save_files except [folder.Folder.save]
 
 claim never uses folder.Folder.save except [
   folder.Folder.add,
