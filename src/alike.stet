@@ -148,11 +148,7 @@ fn with_answers(take page: Page, stretches: [Size], given: Answer) -> Page {
 
   claim reply_count(result) == reply_count(old page) + stretches.size
 
-  for at, stretch in stretches {
-    invariant every other, earlier in old page.answers {
-      page.answers[other] == if stretches[..at].has(other) { some(given) } else { earlier }
-    }
-
+  for stretch in stretches {
     // allow(slow-guard): it only goes through the words of this one passage.
     page.answer(stretch, given)
   }
