@@ -1,7 +1,7 @@
 import ./helpers { Token, generated_readings, readings_of }
 
 // Shows each reading with a _ in the columns that it leaves out.
-fn aligned(texts: [Str]) -> List<Text> {
+fn aligned(texts: [Text]) -> List<Text> {
   all = readings_of(texts)
   found = columns(all)
   List.filled_by(all.size, reader => {

@@ -71,8 +71,7 @@ test "the passage that would leave its page blank stays waiting" {
 test "no kind of number is settled unseen, whichever reader has it, but it can be set aside" {
   var versions: List<Text> = ["यो", "को", "जो"]
   versions[each(0..3)] = each("५", "रु.500", "½", "पाँच", "तीनमहिने", "छ", "ten")
-  texts = versions.map(word => "वडा {word} हो")
-  page = page_of(texts.map(text => text[..]))
+  page = page_of(versions.map(word => "वडा {word} हो"))
   decision = each(Decision.chosen(0), :chosen(2), :typed(""), :typed("वडा"), :set_aside)
   expect (answer(page, first_question(page), decision) is none) == (decision is not :set_aside)
 }

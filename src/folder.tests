@@ -3,7 +3,7 @@ import ./helpers { page_of }
 
 with Fs, Disk, FileInfo, FileControl = FakeDisk.new()
 
-fn record_of(texts: [Str]) -> Record { Record { scan_sha256: "00", page: page_of(texts) } }
+fn record_of(texts: [Text]) -> Record { Record { scan_sha256: "00", page: page_of(texts) } }
 
 test "a page is saved with its text and its doubts" {
   out = Folder.create("out")

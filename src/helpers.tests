@@ -2,13 +2,13 @@ import ./page { Page }
 import ./readings { Reading }
 
 // The readers are called a, b and c.
-pub fn readings_of(texts: [Str]) -> List<Reading> {
+pub fn readings_of(texts: [Text]) -> List<Reading> {
   List.filled_by(texts.size, i => {
     Reading.of(["a", "b", "c"][i], texts[i]) else panic("a test's reading is blank")
   })
 }
 
-pub fn page_of(texts: [Str]) -> Page {
+pub fn page_of(texts: [Text]) -> Page {
   Page.combine(readings_of(texts)) else panic("a test's page has no readings")
 }
 
@@ -53,5 +53,5 @@ pub table Gap    | text: Str {
 pub fn generated_readings(outputs: [List<Token>]) -> List<Reading> {
   texts = outputs.map(tokens => tokens.map(token => token.text).join(" "))
   readable = texts.filter(text => Reading.of("", text) is not none)
-  readings_of(readable.first_items(3).map(text => text[..]))
+  readings_of(readable.first_items(3))
 }

@@ -3,7 +3,7 @@ import ./readings { joined }
 
 // Each doubtful passage as its versions, with slashes between them.
 fn asked(texts: [Text]) -> List<Text> {
-  page = page_of(texts.map(text => text[..]))
+  page = page_of(texts)
   page.open_doubts().map(stretch => page.versions(stretch).map(words => joined(words)).join("/"))
 }
 
@@ -22,8 +22,7 @@ test "one passage covers the whole of both copies, and no line that all agree on
 test "a word that's changed, dropped or added overrules a line, wherever it is in the line" {
   first = each("हरि लाल मगर", "हरि थापा", "लाल थापा", "हरि लाल जंग थापा", "श्री हरि लाल थापा")
   third = each("मोती लाल थापा", "हरि लाल", "हरि भक्त लाल थापा", "हरि लाल थापा क्षेत्री")
-  texts = lists_of(first, "हरि लाल थापा", third)
-  page = page_of(texts.map(text => text[..]))
+  page = page_of(lists_of(first, "हरि लाल थापा", third))
   expect not page.open_doubts().is_empty()
 }
 

@@ -17,8 +17,7 @@ fn listed_words() -> List<Text> {
 // Whether the clerk is asked about a number, wherever the odd one out is listed.
 fn is_asked(odd: Str, usual: Str) -> Bool {
   [[odd, usual, usual], [usual, odd, usual], [usual, usual, odd]].all(words => {
-    texts = words.map(word => "यो {word} हो")
-    page = page_of(texts.map(text => text[..]))
+    page = page_of(words.map(word => "यो {word} हो"))
     page.open_doubts().any(stretch => page.doubt(stretch) == :number)
   })
 }

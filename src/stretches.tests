@@ -2,7 +2,7 @@ import unicode
 import ./helpers { Token, generated_readings, long_words, readings_of }
 
 // Shows each stretch as its versions, with slashes between them.
-fn stretches_of(texts: [Str]) -> List<Text> {
+fn stretches_of(texts: [Text]) -> List<Text> {
   all = readings_of(texts)
   found = cuts(all)
   List.filled_by(found.size - 1, at => {

@@ -2,7 +2,7 @@ import random
 import ./helpers { Gap, Token, generated_readings, long_words, page_of }
 import ./readings { joined }
 
-fn combined(texts: [Str]) -> Text { Transcript.of(page_of(texts)).text() }
+fn combined(texts: [Text]) -> Text { Transcript.of(page_of(texts)).text() }
 
 test "three flawed readings make one good one" {
   page = page_of([
@@ -107,7 +107,7 @@ test "whichever lines two readers miss, a third that has them all restores the p
   // Its misspellings make the third the odd one out.
   var texts: List<Text> = [whole.replace(lines[first], ""), whole.replace(lines[second], "")]
   texts.insert(each(0..3), whole.replace("दिन भित्र आउनु होला", "दीन भीत्र आऊनु हौला"))
-  page = page_of(texts.map(text => text[..]))
+  page = page_of(texts)
   expect text_of(page) == whole and page.open_doubts().is_empty()
 }
 
@@ -130,7 +130,7 @@ test "if no word is missed by more than one reader, each is in the text or on th
       }
     }
 
-    page = page_of(texts.map(text => text[..]))
+    page = page_of(texts)
     expect words.filter(word => not is_used_or_asked(page, word)) == []
   }
 }
@@ -163,7 +163,7 @@ test "if each name in a list is missed by one reader, the text has them all or t
       }
     }
 
-    page = page_of(texts.map(text => text[..]))
+    page = page_of(texts)
     if not page.open_doubts().is_empty() { continue }
 
     // Line breaks aren't voted on, so they don't count.
@@ -191,7 +191,7 @@ test "wherever the marks stray and whatever the clerk answers, each letter keeps
   answers: List<u8>,
 ) {
   texts = gaps.map(gap => "य{gap[0].text}\u{094b} सूचन{gap[1].text}ा ज{gap[2].text}ार{gap[3].text}ी")
-  var page = page_of(texts.map(text => text[..]))
+  var page = page_of(texts)
   for at, stretch in page.open_doubts().first_items(answers.size) {
     page.answer(stretch, :chosen(Int(answers[at]) % 3))
   }
@@ -237,7 +237,8 @@ fn printed(edit rng: random.Rng, words: [Text], seen: [Seen], specks: [Text]) ->
   text
 }
 
-// The ticket's rule, for the gap after a word. It knows nothing of specks.
+// The slow model of the gap after a word, which knows nothing of specks. It follows the first
+// reader that has both words, but one that misread either can't overrule two that didn't.
 fn expected_breaks(all: [List<Seen>], at: Int) -> Int {
   having = all.filter(seen => seen[at].fate != :missed and seen[at + 1].fate != :missed)
   exact = having.filter(seen => seen[at].fate == :kept and seen[at + 1].fate == :kept)
@@ -260,7 +261,7 @@ test "whatever specks a reader has, each word is on the line that the readers' w
     })
 
     // The clerk picks the first reader that has no speck and no misreading there.
-    var page = page_of(texts.map(text => text[..]))
+    var page = page_of(texts)
     for stretch in page.open_doubts() {
       versions = page.versions(stretch).map(version => version.map(word => word.text))
       right = words.filter(word => versions.any(version => version.has(word)))
@@ -277,7 +278,7 @@ test "whatever specks a reader has, each word is on the line that the readers' w
 }
 
 // The text once the clerk has chosen the second reader for every doubt.
-fn after_choosing_b(texts: [Str]) -> Text {
+fn after_choosing_b(texts: [Text]) -> Text {
   var page = page_of(texts)
   for stretch in page.open_doubts() { page.answer(stretch, :chosen(1)) }
   text_of(page)
@@ -301,7 +302,7 @@ test "a misread word still shows where the line breaks, unless two readers know 
   )
 
   texts = ["हरि {misread}{first}गीता", "हरि {word}{second}गीता", "हरि {word}{third}गीता"]
-  expect after_choosing_b(texts.map(text => text[..])) == "हरि {word}{used}गीता\n"
+  expect after_choosing_b(texts) == "हरि {word}{used}गीता\n"
 }
 
 test "a speck with a line to itself neither makes a blank line nor fills one" {
@@ -319,6 +320,6 @@ test "words that only the first reader has don't break a line that the others ha
 }
 
 test "a reader that missed a passage's first word doesn't place it by the second" {
-  texts = ["यो जानकारी\n\nसरकार", "यो जानकारी\nसूचना सरकार", "यो जानकारी\nसूचना |"]
+  texts: List<Text> = ["यो जानकारी\n\nसरकार", "यो जानकारी\nसूचना सरकार", "यो जानकारी\nसूचना |"]
   expect after_choosing_b(texts) == "यो जानकारी\nसूचना सरकार\n"
 }

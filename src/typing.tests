@@ -3,7 +3,7 @@ import ./record { Record }
 import ./transcript
 
 // The page's text, once these are typed for its first doubts.
-fn after_typing(outputs: [Str], passages: [Str]) -> Text {
+fn after_typing(outputs: [Text], passages: [Str]) -> Text {
   var page = page_of(outputs)
   for passage in passages {
     stretch = page.open_doubts()[0]
@@ -14,14 +14,14 @@ fn after_typing(outputs: [Str], passages: [Str]) -> Text {
 }
 
 test "a word can come from anywhere on the page, but has to be whole" {
-  outputs = ["यो सूचना वडा ३ हो।", "यो सुचना वडा ८ हो।", "यो सूचना वडा ३ हो।"]
+  outputs: List<Text> = ["यो सूचना वडा ३ हो।", "यो सुचना वडा ८ हो।", "यो सूचना वडा ३ हो।"]
   expect after_typing(outputs, [" सुचना\u{a0}८\t३  यो "]) == "यो सूचना वडा सुचना ८ ३ यो हो।\n"
   word = each("सूचन", "हो", "योसूचना", "///", "//यो", "3")
   expect after_typing(outputs, ["वडा {word} ९"]) fails UnreadWord { .. }
 }
 
 test "a word with a digit has to be in the passage, with or without joiners" {
-  outputs = ["नं.५ र वडा ३", "नं.५ र वडा ८"]
+  outputs: List<Text> = ["नं.५ र वडा ३", "नं.५ र वडा ८"]
   expect after_typing(outputs, ["३ नं.५ ९"]) fails UnreadWord { text: "नं.५" }
   expect after_typing(outputs, ["नं.\u{200d}५"]) fails UnreadWord { text: "नं.\u{200d}५" }
   expect after_typing(["३ र वडा ३\u{200c}", "३ र वडा ८"], ["३"]) == "३ र वडा ३\u{200c}\n"
@@ -46,7 +46,7 @@ test "no other invisible character is overlooked" {
 }
 
 test "a typed mark joins the word before it, as a reader's does" {
-  outputs = ["५ ा सूचना", "६ सूचना"]
+  outputs: List<Text> = ["५ ा सूचना", "६ सूचना"]
   expect after_typing(outputs, [each("सूचन ा ५ ा", "सूचना ५  ा")]) == "सूचना ५ ा सूचना\n"
   expect after_typing(outputs, ["सूचन // ा"]) == "सूचना सूचना\n"
   expect after_typing(outputs, [each("५", "ा")]) fails UnreadWord { .. }
@@ -75,7 +75,8 @@ test "a break that two passages both type where they meet is one break" {
   expect after_typing(["३ १५ दिन", "८ १६ दिन"], ["८ //", "// १५"]) == "८\n१५ दिन\n"
 }
 
-// The rule in the ticket's words, with a plain search. No Token has a joiner or another encoding.
+// The slow model: a typed word has to be on the page, and in the passage if it has a digit. No
+// Token has a joiner or another encoding.
 fn is_allowed(page: Page, stretch: Size, text: Str) -> Bool {
   sources = if text.contains("१") {
     page.versions(stretch)
