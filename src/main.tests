@@ -5,39 +5,19 @@ import server/scenarios {
   CommandResult, check_concurrent, read_file, run_command, start_command, write_file,
 }
 import sha256
+import ./scenes/tool {
+  add_page, correct_by_hand, crashes, deny_files, doubts_file, page_files, prints, prompt,
+  read_command, read_page, record_file, set_readers, text_file, with_read_page, with_tool,
+}
 
 with scenarios
-
-const read_page = "read -o out -r a=a -r b=b -r c=c scans/p.png"
-
-const prompt =
-  "Which is on the page? (A, B, C; = to type; X to set aside; Enter to skip; Q to quit) "
-
-fn prints(text: Str) -> Script { Script { steps: [:read_to_end, :sleep(1s), :stdout(text)] } }
-
-fn crashes() -> Script { Script { steps: [:stdout("सूचना")], code: 139 } }
-
-fn set_readers(scripts: [Script]) {
-  Exec.scripts.clear()
-  for at, script in scripts { Exec.register(["a", "b", "c"][at], script) }
-}
-
-// Unless the test changes them, the readers disagree on two numbers and one word.
-fn with_tool(scene: fn()) {
-  files = [("scans/p.png", "one scan".bytes), ("scans/q.png", "another scan".bytes)]
-  scenarios.run(main, autostart: false, files: files, () => {
-    Exec.only_scripts = true
-    set_readers([prints("वडा ३ मा १५ दीन"), prints("वडा ३ मा १६ दिन"), prints("वडा ८ मा १६ दिन")])
-    scene()
-  })
-}
 
 test "a page is transcribed, and a second run doesn't read it again" {
   with_tool(() => {
     done = CommandResult { stdout: "scans/p.png: 2 doubtful passages, read by a, b, c\n" }
     expect run_command(read_page) == done
-    expect read_file("out/text/p.png.txt") == "वडा ३ मा १६ दिन\n"
-    expect read_file("out/doubts/p.png.txt")?.contains(" C) c: ८\n") == true
+    expect text_file() == "वडा ३ मा १६ दिन\n"
+    expect doubts_file()?.contains(" C) c: ८\n") == true
     expect Exec.stdin_of(2) == "one scan"
     expect run_command(read_page) == done and Exec.calls.size == 3
   })
@@ -57,7 +37,7 @@ test "a page that nobody could read isn't written as a blank one" {
         """,
     }
 
-    expect read_file("out/text/p.png.txt") is none
+    expect text_file() is none
   })
 }
 
@@ -66,7 +46,7 @@ test "a page with one reading is all in doubt, and the next run tries again" {
     set_readers([prints(""), crashes(), prints("सूचना\nजारी")])
     first = run_command(read_page)
     expect first.exit_code == 1 and first.stdout == "scans/p.png: 1 doubtful passage, read by c\n"
-    expect read_file("out/text/p.png.txt") == "सूचना\nजारी\n"
+    expect text_file() == "सूचना\nजारी\n"
 
     set_readers([crashes(), crashes(), crashes()])
     expect run_command(read_page).stdout == "scans/p.png: 1 doubtful passage, read by c\n"
@@ -82,7 +62,7 @@ test "reading a page again doesn't drop a disagreement about a number" {
     _ = run_command(read_page)
     set_readers([prints("१५ दिन"), crashes(), prints("१५ दिन")])
     expect run_command(read_page).stdout == "scans/p.png: 1 doubtful passage, read by a, b, c\n"
-    expect read_file("out/doubts/p.png.txt")?.contains("B) b: १६") == true
+    expect doubts_file()?.contains("B) b: १६") == true
   })
 }
 
@@ -92,7 +72,7 @@ test "a number that only the second try disputes goes to the clerk" {
     _ = run_command(read_page)
     set_readers([prints("१५ दिन"), crashes(), prints("१६ दिन")])
     expect run_command(read_page).exit_code == 0
-    expect read_file("out/doubts/p.png.txt")?.contains("C) c: १६") == true
+    expect doubts_file()?.contains("C) c: १६") == true
   })
 }
 
@@ -100,7 +80,7 @@ test "a reader that's renamed between tries doesn't agree with itself" {
   with_tool(() => {
     set_readers([prints("१५ दिन"), crashes(), crashes()])
     _ = run_command(read_page)
-    expect run_command(read_page.replace("a=a", "x=a")).stdout
+    expect run_command(read_command(readers: "x=a b=b c=c")).stdout
       == "scans/p.png: 1 doubtful passage, read by a\n"
   })
 }
@@ -108,7 +88,7 @@ test "a reader that's renamed between tries doesn't agree with itself" {
 test "with no room for an earlier reader's numbers, the page stays in doubt, and the run says so" {
   with_tool(() => {
     set_readers([prints("१५ दिन"), crashes(), crashes()])
-    _ = run_command(read_page.replace("a=a", "x=a"))
+    _ = run_command(read_command(readers: "x=a b=b c=c"))
     set_readers([prints("१६ दिन"), prints("१६ दीन"), prints("१६ दिन")])
     result = run_command(read_page)
     expect result.exit_code == 1 and result.stdout == "scans/p.png: 1 doubtful passage, read by x\n"
@@ -134,7 +114,7 @@ test "a vowel sign is written with its letter, even if two readers part them" {
   with_tool(() => {
     set_readers([prints("यो सूचन ा वडा ५\n"), prints("यो सूचना वडा ६\n"), prints("यो सूचन ा वडा ५\n")])
     expect run_command(read_page).stdout == "scans/p.png: 1 doubtful passage, read by a, b, c\n"
-    expect text() == "यो सूचना वडा ५\n"
+    expect text_file() == "यो सूचना वडा ५\n"
     expect run_command("review out", input: "A\n") == CommandResult {
       stdout: """
 
@@ -157,7 +137,7 @@ test "two readers that part a word in different places agree, and need no third"
   with_tool(() => {
     set_readers([prints("यो सूचन\nा हो\n"), prints("यो स \u{0942}चना हो\n"), prints("यो सुचना हो\n")])
     expect run_command(read_page).stdout == "scans/p.png: 0 doubtful passages, read by a, b\n"
-    expect text() == "यो सूचना\nहो\n"
+    expect text_file() == "यो सूचना\nहो\n"
   })
 }
 
@@ -170,7 +150,7 @@ test "a number that a closed gap would hide is still in doubt when its page is o
 }
 
 // Saves a page as the last release did, which left gaps open. Each reader has one line of `words`.
-fn save_old_page(readers: [(Str, List<Str>)], cuts: Str, answers: Str, text_file: Str) {
+fn save_old_page(readers: [(Str, List<Str>)], cuts: Str, answers: Str, text: Str) {
   saved = readers.map(((name, words)) => {
     written = words.map(word => `{"text":"` + word + `","line":0}`).join(",")
     `{"reader":"` + name + `","text":"` + words.join(" ") + `","words":[` + written + "]}"
@@ -179,7 +159,7 @@ fn save_old_page(readers: [(Str, List<Str>)], cuts: Str, answers: Str, text_file
   scan = codec.hex(sha256.sha256("one scan"))
   fields = "\"readings\":[{saved.join(",")}],\"cuts\":{cuts},\"answers\":{answers}"
   write_file("out/records/p.png.json", "\{\"scan_sha256\":\"{scan}\",{fields}}")
-  write_file("out/text/p.png.txt", text_file)
+  write_file("out/text/p.png.txt", text)
   write_file("out/doubts/p.png.txt", "an old list")
 }
 
@@ -189,11 +169,11 @@ test "a page that was saved with gaps keeps them and its answers, and isn't take
       [("a", ["सूचन ा", "३", "१५"]), ("b", ["सूचन ा", "८", "१६"])],
       cuts: "[[0,0],[1,1],[2,2],[3,3]]",
       answers: "[null,1,null]",
-      text_file: "सूचन ा ८ १५\n",
+      text: "सूचन ा ८ १५\n",
     )
 
     expect run_command(read_page).stdout == "scans/p.png: 1 doubtful passage, read by a, b\n"
-    expect run_command("review out", input: "b\n").stderr == "" and text() == "सूचन ा ८ १६\n"
+    expect run_command("review out", input: "b\n").stderr == "" and text_file() == "सूचन ा ८ १६\n"
   })
 }
 
@@ -206,7 +186,8 @@ test "a saved reading has its gaps closed when it votes on a page that's read ag
     )
 
     set_readers([crashes(), prints(second), prints(third)])
-    expect run_command(read_page).stdout == "scans/p.png: {summary}\n" and text() == "चार दिन\n"
+    expect run_command(read_page).stdout == "scans/p.png: {summary}\n"
+      and text_file() == "चार दिन\n"
   })
 }
 
@@ -254,7 +235,7 @@ test "the space in छ । costs no question, but छ elsewhere and another read
     usual = prints("निर्णय भएको छ ।\nम्याद छ महिना हो\nकोठा संख्या छ ।\n")
     set_readers([usual, prints("निर्णय भएको छ।\nम्याद छु महिना हो\nकोठा संख्या नौ ।\n"), usual])
     expect run_command(read_page).stdout == "scans/p.png: 2 doubtful passages, read by a, b, c\n"
-    expect read_file("out/doubts/p.png.txt")?.contains("Line 1") == false
+    expect doubts_file()?.contains("Line 1") == false
   })
 }
 
@@ -264,12 +245,12 @@ test "a saved answer about छ before a danda stands, and can still be changed" 
       [("a", ["भएको", "छ", "।"]), ("b", ["भएको", "छ।"]), ("c", ["भएको", "छ", "।"])],
       cuts: "[[0,0,0],[1,1,1],[3,2,3]]",
       answers: "[null,1]",
-      text_file: "भएको छ।\n",
+      text: "भएको छ।\n",
     )
 
     expect run_command("review out").stdout == "\n0 doubtful passages left\n"
     again = run_command("review out --again", input: "a\n")
-    expect again.stdout.contains("*B) b: छ।") and again.stderr == "" and text() == "भएको छ ।\n"
+    expect again.stdout.contains("*B) b: छ।") and again.stderr == "" and text_file() == "भएको छ ।\n"
   })
 }
 
@@ -305,7 +286,7 @@ test "a page that's interrupted isn't saved with the readings that it had so far
     scenarios.wait(5s)
     process.signal(:term)
     expect process.wait_for_exit(1m) == 143
-    expect Exec.calls.size == 2 and read_file("out/records/p.png.json") is none
+    expect Exec.calls.size == 2 and record_file() is none
   })
 }
 
@@ -319,22 +300,10 @@ test "whatever fails during a read, the next one finishes the page for good" {
     simulate(() => { _ = run_command(read_page) })
     expect run_command(read_page).stdout == "scans/p.png: 2 doubtful passages, read by a, b, c\n"
     scenarios.power_loss()
-    expect run_command(read_page.replace("out", "clean")).exit_code == 0
-    for path in ["text/p.png.txt", "doubts/p.png.txt", "records/p.png.json"] {
-      expect read_file("out/{path}") == read_file("clean/{path}")
-    }
+    expect run_command(read_command(out: "clean")).exit_code == 0
+    expect page_files() == page_files(out: "clean")
   })
 }
-
-// The page's doubts are ३/३/८ and १५/१६/१६.
-fn with_read_page(scene: fn()) {
-  with_tool(() => {
-    expect run_command(read_page).exit_code == 0
-    scene()
-  })
-}
-
-fn text() -> Text? { read_file("out/text/p.png.txt") }
 
 test "the clerk's answers go into the text, and off the list" {
   with_read_page(() => {
@@ -361,10 +330,10 @@ test "the clerk's answers go into the text, and off the list" {
         """,
     }
 
-    expect text() == "वडा ८ मा १६ दिन\n"
+    expect text_file() == "वडा ८ मा १६ दिन\n"
     expect run_command("review out", input: "a\n").stdout.count("Line") == 1
-    expect read_file("out/doubts/p.png.txt") == "0 doubtful passages, read by a, b, c\n"
-    expect run_command(read_page).exit_code == 0 and text() == "वडा ८ मा १५ दिन\n"
+    expect doubts_file() == "0 doubtful passages, read by a, b, c\n"
+    expect run_command(read_page).exit_code == 0 and text_file() == "वडा ८ मा १५ दिन\n"
   })
 }
 
@@ -379,22 +348,18 @@ test "--again lets the clerk change an answer" {
   with_read_page(() => {
     _ = run_command("review out", input: "c\na\n")
     _ = run_command("review out --again", input: "a\n\n")
-    expect text() == "वडा ३ मा १५ दिन\n"
+    expect text_file() == "वडा ३ मा १५ दिन\n"
   })
 }
-
-const page_paths: List<Text> = ["text/p.png.txt", "doubts/p.png.txt", "records/p.png.json"]
-
-fn page_files() -> List<Text?> { page_paths.map(path => read_file("out/{path}")) }
 
 test "a choice that would leave the page blank is refused, and changes nothing" {
   with_tool(() => {
     set_readers([prints("सूचना । । ।"), prints("। । । जारी")])
-    _ = run_command("read -o out -r a=a -r b=b scans/p.png")
+    _ = run_command(read_command(readers: "a=a b=b"))
     _ = run_command("review out", input: "b\n")
-    expect text() == "। । । जारी\n"
+    expect text_file() == "। । । जारी\n"
 
-    write_file("out/text/p.png.txt", "edited by hand")
+    correct_by_hand("edited by hand")
     before = page_files()
     refused = run_command("review out", input: "a\n")
     expect refused.stdout.contains(") Not saved: that would leave the page blank.\nWhich is")
@@ -410,7 +375,8 @@ test "--page asks about and counts only the pages that it names, each of them on
     write_file("out/records/a.png.json", "[")
     one = run_command("review --page q.png out", input: "c\n\n")
     expect one.exit_code == 0 and not one.stdout.contains("p.png")
-    expect one.stdout.ends_with("\n1 doubtful passage left\n") and text() == "वडा ३ मा १६ दिन\n"
+    expect one.stdout.ends_with("\n1 doubtful passage left\n")
+      and text_file() == "वडा ३ मा १६ दिन\n"
 
     both = run_command("review --page q.png --page p.png --page q.png out", input: "\n".repeat(9))
     expect both.stdout.count("Line") == 3 and both.stdout.ends_with("\n3 doubtful passages left\n")
@@ -429,11 +395,11 @@ test "an unknown --page stops the review before anything is asked" {
 
 test "an answer doesn't destroy a correction that was made by hand" {
   with_read_page(() => {
-    write_file("out/text/p.png.txt", "वडा ९ मा १६ दिन\n")
+    correct_by_hand("वडा ९ मा १६ दिन\n")
     result = run_command("review out", input: "c\na\n")
     [message] = result.stderr.lines() else panic("only the first answer replaces an edit")
     expect read_file(message.words().last() else "") == "वडा ९ मा १६ दिन\n"
-    expect text() == "वडा ८ मा १५ दिन\n"
+    expect text_file() == "वडा ८ मा १५ दिन\n"
   })
 }
 
@@ -474,8 +440,8 @@ test "an answer isn't lost to a run that's reading the same page at that moment"
       _ = other_run.wait_for_exit(1m)
     })
 
-    expect is_saved and text() == "वडा ८\n"
-    expect read_file("out/doubts/p.png.txt")?.starts_with("0 doubtful passages") == true
+    expect is_saved and text_file() == "वडा ८\n"
+    expect doubts_file()?.starts_with("0 doubtful passages") == true
     expect run_command("review out").stdout == "\n0 doubtful passages left\n"
   })
 }
@@ -487,7 +453,7 @@ test "a clerk who is too late doesn't overwrite another's answer" {
     _ = run_command("review out", input: "c\na\n")
     slow.type_text(each("a\n", "x\n", "= ३\n"))
     expect slow.wait_for_exit(1m) == 0 and slow.terminal_output().contains("Not saved")
-    expect text() == "वडा ८ मा १५ दिन\n"
+    expect text_file() == "वडा ८ मा १५ दिन\n"
   })
 }
 
@@ -515,8 +481,8 @@ test "an answer that's reported as saved survives whatever fails" {
     scenarios.power_loss()
     after = run_command("review out", input: "\n\n")
     expect after.exit_code == 0 and after.stdout.count("Line") <= 2 - saved
-    if saved > 0 { expect text()?.starts_with("वडा ८") == true }
-    if saved > 1 { expect text() == "वडा ८ मा १५ दिन\n" }
+    if saved > 0 { expect text_file()?.starts_with("वडा ८") == true }
+    if saved > 1 { expect text_file() == "वडा ८ मा १५ दिन\n" }
   })
 }
 
@@ -524,19 +490,19 @@ test "a passage that's set aside loses its answer, stays in doubt, and waits for
   with_read_page(() => {
     _ = run_command("review out", input: "c\n")
     first = run_command("review out --again", input: "x\n").stdout
-    expect first.contains(") Set aside.\n") and text() == "वडा ३ मा १६ दिन\n"
+    expect first.contains(") Set aside.\n") and text_file() == "वडा ३ मा १६ दिन\n"
     expect first.ends_with("\n2 doubtful passages left, 1 set aside\n")
     expect run_command(read_page).stdout == "scans/p.png: 2 doubtful passages, read by a, b, c\n"
 
     marked = "\nLine 1: the readers disagree about a number (set aside)\n  वडा [?] मा"
-    expect read_file("out/doubts/p.png.txt")?.contains(marked) == true
+    expect doubts_file()?.contains(marked) == true
     second = run_command("review out", input: "a\n").stdout
     expect second.count("Line") == 1
       and second.ends_with("\n1 doubtful passage left, 1 set aside\n")
 
     again = run_command("review out --again", input: "c\n").stdout
     expect again.contains(marked) and again.ends_with("\n0 doubtful passages left\n")
-    expect text() == "वडा ८ मा १५ दिन\n"
+    expect text_file() == "वडा ८ मा १५ दिन\n"
   })
 }
 
@@ -545,7 +511,8 @@ test "a passage that only an earlier release asked about is in doubt once it's s
     old_readers: List<(Str, List<Str>)> = [("a", ["छ", "।"]), ("b", ["छ।"]), ("c", ["छ", "।"])]
     save_old_page(old_readers, "[[0,0,0],[2,1,2]]", "[1]", "छ।\n")
     result = run_command("review out --again", input: "x\n")
-    expect result.stdout.ends_with("\n1 doubtful passage left, 1 set aside\n") and text() == "छ ।\n"
+    expect result.stdout.ends_with("\n1 doubtful passage left, 1 set aside\n")
+      and text_file() == "छ ।\n"
   })
 }
 
@@ -556,7 +523,7 @@ test "an answer isn't withdrawn if the vote's version would leave the page blank
     _ = run_command("review out", input: "a\n")
     before = page_files()
     expect run_command("review out --again", input: "x\n").stdout.contains("leave the page blank")
-    expect page_files() == before and text() == "क । । । | | |\n"
+    expect page_files() == before and text_file() == "क । । । | | |\n"
   })
 }
 
@@ -589,11 +556,12 @@ test "a passage that's reported as set aside stays so whatever fails" {
     expect after.exit_code == 0
 
     // Until the passage is in doubt again, the text has to keep its answer.
-    is_listed = read_file("out/doubts/p.png.txt")?.contains("(set aside)") == true
-    expect text() == "वडा ८ मा १५ दिन\n" or (is_listed and after.stdout.contains("1 set aside"))
+    is_listed = doubts_file()?.contains("(set aside)") == true
+    expect text_file() == "वडा ८ मा १५ दिन\n"
+      or (is_listed and after.stdout.contains("1 set aside"))
     if is_told {
       expect after.stdout == "\n1 doubtful passage left, 1 set aside\n"
-      expect text() == "वडा ३ मा १५ दिन\n"
+      expect text_file() == "वडा ३ मा १५ दिन\n"
     }
   })
 }
@@ -658,7 +626,7 @@ test "the clerk types what no reader got right, sets the rest aside, and comes b
         """,
     }
 
-    expect text()
+    expect text_file()
       == "मालपोत कार्यालय गोरखा\nकित्ता ४५२ र कित्ता ४५८ का धनीले\n"
         + "यस कार्यालय समक्ष आई\nसमयमा सम्पर्क राखी आफ्नो\nनिवेदम दिनुहोला\n"
 
@@ -668,7 +636,7 @@ test "the clerk types what no reader got right, sets the rest aside, and comes b
       prints("जग्गाधनीको नाम\nराम प्रसाद मगर\nसीता मगर\nप्रमुख जिल्ला अधिकारी\n"),
     ])
 
-    expect run_command(read_page.replace("p.png", "q.png"))
+    expect run_command(read_command("scans/q.png"))
       == CommandResult { stdout: "scans/q.png: 1 doubtful passage, read by a, b, c\n" }
     names = "= सीता मगर गोरखा\n= राम प्रसाद मगर // सीता मगर // रीता कुमारी मगर\n"
     expect run_command("review out", input: names) == CommandResult {
@@ -688,9 +656,9 @@ test "the clerk types what no reader got right, sets the rest aside, and comes b
         """,
     }
 
-    expect read_file("out/text/q.png.txt")
+    expect text_file("q.png")
       == "जग्गाधनीको नाम\nराम प्रसाद मगर\nसीता मगर\nरीता कुमारी मगर\nप्रमुख जिल्ला अधिकारी\n"
-    expect read_file("out/doubts/q.png.txt") == "0 doubtful passages, read by a, b, c\n"
+    expect doubts_file("q.png") == "0 doubtful passages, read by a, b, c\n"
     expect run_command("review --again --page q.png out", input: "\n") == CommandResult {
       stdout: """
 
@@ -731,7 +699,7 @@ test "typing can't blank a page, and a typed word gets its reader's joiner" {
         """,
     }
 
-    expect text() == "गर्\u{200d}यो\n"
+    expect text_file() == "गर्\u{200d}यो\n"
   })
 }
 
@@ -750,7 +718,9 @@ test "a typed answer keeps a page that lacks a vote from being read again" {
     set_readers([prints("वडा ३"), crashes(), crashes()])
     _ = run_command(read_page)
     expect run_command("review out", input: "= ३ वडा\n").stdout.contains("(A; = to type; X to")
-    expect run_command(read_page).exit_code == 0 and Exec.calls.size == 3 and text() == "३ वडा\n"
+    expect run_command(read_page).exit_code == 0
+      and Exec.calls.size == 3
+      and text_file() == "३ वडा\n"
   })
 }
 
@@ -759,21 +729,10 @@ test "a word that an earlier release saved with a gap can be typed as it's shown
     old_readers: List<(Str, List<Str>)> = [("a", ["सूचन ा", "३"]), ("b", ["सुचना", "८"])]
     save_old_page(old_readers, "[[0,0],[1,1],[2,2]]", "[null,1]", "सूचन ा ८\n")
     expect run_command("review out", input: "= सुचना सूचन ा\n").stderr == ""
-    expect text() == "सुचना सूचन ा ८\n"
+    expect text_file() == "सुचना सूचन ा ८\n"
     expect run_command("review out").stdout == "\n0 doubtful passages left\n"
   })
 }
-
-// Reads a scan for which the readers print `outputs`, and returns the summary.
-fn read_as(name: Str, outputs: [Text]) -> Text {
-  write_file(name, name)
-  set_readers(outputs.map(output => prints(output)))
-  result = run_command(read_page.replace("scans/p.png", name))
-  expect result.exit_code == 0
-  result.stdout
-}
-
-fn text_of(name: Str) -> Text? { read_file("out/text/{name}.txt") }
 
 test "one choice answers a question on every page, and each answer can then change by itself" {
   with_tool(() => {
@@ -787,7 +746,7 @@ test "one choice answers a question on every page, and each answer can then chan
     for (name, scan) in scans {
       outputs = ["मालपीत", "मालपोत", "भालपोत"].map(word => scan.replace("मालपोत", word))
       doubts = if name == "r" { "2 doubtful passages" } else { "1 doubtful passage" }
-      expect read_as(name, outputs) == "{name}: {doubts}, read by a, b, c\n"
+      expect add_page(name, outputs) == "{name}: {doubts}, read by a, b, c\n"
     }
 
     expect run_command("review out", input: "\nall\nall b\n\n") == CommandResult {
@@ -821,8 +780,8 @@ test "one choice answers a question on every page, and each answer can then chan
     }
 
     for (name, scan) in scans[..3] {
-      expect text_of(name) == scan
-      expect read_file("out/doubts/{name}.txt") == "0 doubtful passages, read by a, b, c\n"
+      expect text_file(name) == scan
+      expect doubts_file(name) == "0 doubtful passages, read by a, b, c\n"
     }
 
     expect run_command("review --again out", input: "ALL C\nall q\nq\n") == CommandResult {
@@ -848,8 +807,8 @@ test "one choice answers a question on every page, and each answer can then chan
         """,
     }
 
-    expect text_of("p") == "भालपोत कार्यालय गोरखा\n"
-    for (name, scan) in scans[1..3] { expect text_of(name) == scan }
+    expect text_file("p") == "भालपोत कार्यालय गोरखा\n"
+    for (name, scan) in scans[1..3] { expect text_file(name) == scan }
   })
 }
 
@@ -865,7 +824,7 @@ test "one reply sets a question aside on the named pages, and another types it o
     for (name, scan) in scans {
       (start, some(rest)) = scan.cut_text("मालपोत") else panic("each scan has the word")
       outputs = ["मालपीत", "मालषोत", "भालपोत"].map(word => "{start}{word}{rest}")
-      expect read_as(name, outputs) == "{name}: 1 doubtful passage, read by a, b, c\n"
+      expect add_page(name, outputs) == "{name}: 1 doubtful passage, read by a, b, c\n"
     }
 
     expect run_command("review --page p --page q out", input: "all x\n") == CommandResult {
@@ -901,7 +860,7 @@ test "one reply sets a question aside on the named pages, and another types it o
         """,
     }
 
-    for (name, scan) in scans[2..] { expect text_of(name) == scan }
+    for (name, scan) in scans[2..] { expect text_file(name) == scan }
     expect run_command("review --again --page s out", input: "\n") == CommandResult {
       stdout: """
 
@@ -924,20 +883,14 @@ test "one reply sets a question aside on the named pages, and another types it o
 fn with_repeats(scene: fn()) {
   with_tool(() => {
     for (name, scan) in [("p", "वडा क"), ("q", "क र क"), ("r", "वडा क")] {
-      _ = read_as(name, [scan, scan.replace("क", "ख"), scan.replace("क", "ग")])
+      _ = add_page(name, [scan, scan.replace("क", "ख"), scan.replace("क", "ग")])
     }
 
     scene()
   })
 }
 
-fn repeated_texts() -> Text { ["p", "q", "r"].filter_map(name => text_of(name)).join("") }
-
-fn repeated_files() -> List<Text?> {
-  ["p", "q", "r"]
-    .flat_map(name => ["text/{name}.txt", "doubts/{name}.txt", "records/{name}.json"])
-    .map(path => read_file("out/{path}"))
-}
+fn repeated_texts() -> Text { ["p", "q", "r"].filter_map(name => text_file(name)).join("") }
 
 // Every passage, as its record has it.
 fn shown_again() -> Text {
@@ -951,8 +904,8 @@ fn told_count(stdout: Str) -> Int {
 
 test "if all is refused for the passage that's shown, no page changes" {
   with_repeats(() => {
-    _ = read_as("a", ["क", "ख", "ग"])
-    before = repeated_files()
+    _ = add_page("a", ["क", "ख", "ग"])
+    before = page_files(["p", "q", "r"])
     (reply, reason) = each(
       ("all = वडा", "no reader has वडा on this page"),
       ("all =", "that would leave the page blank"),
@@ -960,7 +913,7 @@ test "if all is refused for the passage that's shown, no page changes" {
 
     expect run_command("review out", input: "{reply}\n").stdout
       .ends_with("Not saved: {reason}.\n{prompt}\n5 doubtful passages left\n")
-    expect repeated_files() == before
+    expect page_files(["p", "q", "r"]) == before
   })
 }
 
@@ -969,10 +922,10 @@ test "if all comes too late for the passage that's shown, no page changes" {
     slow = start_command("review out", has_terminal: true)
     scenarios.wait(1s)
     _ = run_command("review out", input: "a\n")
-    before = repeated_files()
+    before = page_files(["p", "q", "r"])
     slow.type_text("all c\nq\n")
     expect slow.wait_for_exit(1m) == 0 and slow.terminal_output().contains("Not saved")
-    expect repeated_files() == before
+    expect page_files(["p", "q", "r"]) == before
   })
 }
 
@@ -981,21 +934,21 @@ test "a passage that can't take the reply isn't counted, and is asked about in i
     (reply, count, texts) =
       each(("all = ग वडा", 2, "वडा ग वडा\nक र क\nवडा ग वडा\n"), ("all =", 4, "वडा\nर\nवडा\n"))
 
-    _ = read_as("s", ["क", "ख", "ग"])
+    _ = add_page("s", ["क", "ख", "ग"])
     shown = run_command("review out", input: "{reply}\n\n\n").stdout
     expect told_count(shown) == count and shown.count("Line") == 6 - count
-    expect repeated_texts() == texts and text_of("s") == "क\n"
+    expect repeated_texts() == texts and text_file("s") == "क\n"
   })
 }
 
 test "all reaches a page that was read during the review, and none that's read afterwards" {
   with_repeats(() => {
     slow = start_command("review out", has_terminal: true)
-    _ = read_as("during", ["क", "ख", "ग"])
+    _ = add_page("during", ["क", "ख", "ग"])
     slow.type_text("all c\n")
     expect slow.wait_for_exit(1m) == 0 and slow.terminal_output().contains("Saved: 5 passages.")
-    expect text_of("during") == "ग\n"
-    expect read_as("later", ["क", "ख", "ग"]) == "later: 1 doubtful passage, read by a, b, c\n"
+    expect text_file("during") == "ग\n"
+    expect add_page("later", ["क", "ख", "ग"]) == "later: 1 doubtful passage, read by a, b, c\n"
   })
 }
 
@@ -1010,9 +963,9 @@ test "all X withdraws only the answer that's shown, and --again goes on to show 
 
 test "all keeps a correction that was made by hand on another page" {
   with_repeats(() => {
-    write_file("out/text/r.txt", "वडा घ\n")
+    correct_by_hand("वडा घ\n", name: "r")
     message = run_command("review out", input: "all c\n").stderr
-    expect read_file(message.words().last() else "") == "वडा घ\n" and text_of("r") == "वडा ग\n"
+    expect read_file(message.words().last() else "") == "वडा घ\n" and text_file("r") == "वडा ग\n"
   })
 }
 
@@ -1027,7 +980,7 @@ test "all goes on past a damaged record, which is reported once" {
 
 test "if a page can't be written, all gives the count so far and the review stops" {
   with_repeats(() => {
-    scenarios.main_host().edit_disk(disk => { disk.denied = ["out/text/r.txt"] })
+    deny_files(["out/text/r.txt"])
     result = run_command("review out", input: "all c\n")
     expect result.exit_code == 2 and result.stderr.contains("r.txt")
     expect result.stdout.ends_with("Saved: 3 passages.\n") and shown_again().count("*C)") == 3
@@ -1076,7 +1029,7 @@ test "all leaves a number that isn't shown waiting, but can set it aside" {
     ]
 
     for (name, scan) in scans {
-      expect read_as(name, [scan, scan.replace("५", "६"), scan])
+      expect add_page(name, [scan, scan.replace("५", "६"), scan])
         == "{name}: 1 doubtful passage, read by a, b, c\n"
     }
 
@@ -1113,7 +1066,7 @@ test "everyday spellings of numbers aren't outvoted, but ब्याज is left
       + "जम्मा ब्यालीस जना\nबाँकी व्याज तिर्नुहोला\n"
     usual = "जग्गा छ्यासी रोपनी\nउमेर तिरहत्तर वर्ष\nजरिवाना एक्कासी रुपैयाँ\nमिति तेस्रा दिनमा\n"
       + "जम्मा ब्यासी जना\nबाँकी ब्याज तिर्नुहोला\n"
-    expect read_as("p", [odd, usual, usual]) == "p: 5 doubtful passages, read by a, b, c\n"
+    expect add_page("p", [odd, usual, usual]) == "p: 5 doubtful passages, read by a, b, c\n"
   })
 }
 
@@ -1138,16 +1091,16 @@ test "an answer whose record had no room on the disk doesn't stay in the text" {
     limit_file_size(1 << 30)
 
     expect run_command(read_page).stdout == "scans/p.png: 0 doubtful passages, read by a, b, c\n"
-    expect text() == "म्याद १५ दिन भित्र\n"
+    expect text_file() == "म्याद १५ दिन भित्र\n"
     expect run_command("review --again out", input: "C\n").stderr == ""
   })
 }
 
 // The page's files as they should be, which is as a folder with just its record gets them.
 fn files_from_record() -> List<Text?> {
-  write_file("fresh/records/p.png.json", read_file("out/records/p.png.json") else "")
-  _ = run_command(read_page.replace("out", "fresh"))
-  page_paths.map(path => read_file("fresh/{path}"))
+  write_file("fresh/records/p.png.json", record_file() else "")
+  _ = run_command(read_command(out: "fresh"))
+  page_files(out: "fresh")
 }
 
 // The first passage is answered and the second is waiting, so a reply can change or withdraw an
@@ -1182,29 +1135,29 @@ test "whatever fails during a reply, read leaves a correction that's then made b
 
     // Otherwise a later power cut could take the correction itself, which the test doesn't sync.
     scenarios.power_loss()
-    write_file("out/text/p.png.txt", "वडा ९ मा १६ दिन\n")
-    expect run_command(read_page).exit_code == 0 and text() == "वडा ९ मा १६ दिन\n"
+    correct_by_hand("वडा ९ मा १६ दिन\n")
+    expect run_command(read_page).exit_code == 0 and text_file() == "वडा ९ मा १६ दिन\n"
   })
 }
 
 test "whatever fails during a reply, a correction by hand that says the same stays" {
   with_read_page(() => {
-    write_file("out/text/p.png.txt", "वडा ८ मा १६ दिन\n")
+    correct_by_hand("वडा ८ मा १६ दिन\n")
     simulate(() => { _ = run_command("review out", input: "c\n") })
-    expect run_command(read_page).exit_code == 0 and text() == "वडा ८ मा १६ दिन\n"
+    expect run_command(read_page).exit_code == 0 and text_file() == "वडा ८ मा १६ दिन\n"
   })
 }
 
 test "a correction by hand stays even if an earlier answer, or one that failed, had that text" {
   with_answered_page(() => {
     denied = each("text/p.png.txt", "doubts/p.png.txt", "records/p.png.json", "nothing")
-    scenarios.main_host().edit_disk(disk => { disk.denied = ["out/{denied}"] })
+    deny_files(["out/{denied}"])
     _ = run_command("review --again out", input: "B\n")
-    scenarios.main_host().edit_disk(disk => { disk.denied = [] })
+    deny_files([])
 
     corrected = if denied == "nothing" { "म्याद १५ दिन भित्र\n" } else { "म्याद १६ दिन भित्र\n" }
-    write_file("out/text/p.png.txt", corrected)
-    expect run_command(read_page).exit_code == 0 and text() == corrected
+    correct_by_hand(corrected)
+    expect run_command(read_page).exit_code == 0 and text_file() == corrected
   })
 }
 
@@ -1229,7 +1182,7 @@ test "a speck doesn't move an amount or a name to another row, or join two rows"
     specked = "राम मगर\n| सीता थापा ७००\nहरि राई |\nगीता शर्मा\nकृष्ण तामाङ\nर शिव गुरुङ\nवडा नं. ५\n"
     right = "राम मगर ५००\nसीता थापा ७००\nहरि राई\nगीता शर्मा\nकृष्ण तामाङ गोरखा\nशिव गुरुङ\nवडा नं. ५\n"
     run_together = right.replace("राई\n", "राई ").replace("५\n", "६\n")
-    expect read_as("p", [specked, run_together, right])
+    expect add_page("p", [specked, run_together, right])
       == "p: 2 doubtful passages, read by a, b, c\n"
     expect run_command("review out", input: each("B\nA\n", "= ५००\nA\n")) == CommandResult {
       stdout: """
@@ -1255,7 +1208,7 @@ test "a speck doesn't move an amount or a name to another row, or join two rows"
         """,
     }
 
-    expect text_of("p") == right
+    expect text_file("p") == right
   })
 }
 
@@ -1277,7 +1230,7 @@ test "a number that a reader finds on its second try goes to the clerk, and the 
     }
 
     shown = run_command("review out", input: "B\nA\n").stdout
-    expect shown.contains("*A) a: १६\n   B) b: १५\n") and text() == "म्याद १५ दिन भित्र निवेदन\n"
+    expect shown.contains("*A) a: १६\n   B) b: १५\n") and text_file() == "म्याद १५ दिन भित्र निवेदन\n"
   })
 }
 
@@ -1289,20 +1242,26 @@ table Try   | output: Str | number: Str {
   crashes   | ""          | ""
 }
 
-// The readers that were called and didn't fail. The third is only called if it's needed.
-fn read_with(tries: [Try; 3]) -> (CommandResult, List<(Str, Try)>) {
-  set_readers(tries.map(one => if one is :crashes { crashes() } else { prints(one.output) }))
+fn Try.script(self) -> Script {
+  if self is :crashes { crashes() } else { prints(@output) }
+}
+
+// The readers that are called and don't fail. The third is only called if it's needed.
+fn heard(tries: [Try; 3]) -> List<(Str, Try)> {
   called = if tries[0] == tries[1] and tries[0] is not :crashes { 2 } else { 3 }
-  heard = List.filled_by(called, at => (["a", "b", "c"][at], tries[at]))
-  (run_command(read_page), heard.filter(((_, one)) => one is not :crashes))
+  named = List.filled_by(called, at => (["a", "b", "c"][at], tries[at]))
+  named.filter(((_, one)) => one is not :crashes)
 }
 
 test "whatever two tries find, a reader's new numbers are reported, and used if no vote is lost" {
   first = [each(Try.fifteen, :crashes), each(Try.misspells, :sixteen, :crashes), Try.crashes]
   second = [each(Try.all), each(Try.all), each(Try.all)]
   with_tool(() => {
-    (_, before) = read_with(first)
-    (result, after) = read_with(second)
+    set_readers(first.map(one => one.script()))
+    _ = run_command(read_page)
+    set_readers(second.map(one => one.script()))
+    result = run_command(read_page)
+    (before, after) = (heard(first), heard(second))
     changed = after.filter(((name, now)) => {
       before.any(((other, then)) => other == name and then.number != now.number)
     })
@@ -1318,7 +1277,7 @@ test "whatever two tries find, a reader's new numbers are reported, and used if 
     })
 
     if loses_vote or after.is_empty() { return }
-    record = read_file("out/records/p.png.json") else ""
+    record = record_file() else ""
     for (name, now) in after {
       expect record.contains("\"reader\":\"{name}\",\"text\":\"{now.output}\"")
     }
@@ -1327,10 +1286,12 @@ test "whatever two tries find, a reader's new numbers are reported, and used if 
 
 test "new numbers that would cost the page a vote aren't used, and the run says so" {
   with_tool(() => {
-    _ = read_with([:fifteen, :sixteen, :crashes])
-    (result, _) = read_with([:sixteen, :crashes, :crashes])
+    set_readers([prints("१५ दिन"), prints("१६ दिन"), crashes()])
+    _ = run_command(read_page)
+    set_readers([prints("१६ दिन"), crashes(), crashes()])
+    result = run_command(read_page)
     expect result.stdout == "scans/p.png: 1 doubtful passage, read by a, b\n"
     expect result.stderr.contains("it had १५, and now has १६, but the saved readings stay\n")
-    expect text() == "१५ दिन\n"
+    expect text_file() == "१५ दिन\n"
   })
 }
