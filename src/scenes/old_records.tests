@@ -1,8 +1,8 @@
 // Pages from the releases that didn't close gaps, and that took छ before a danda for a number.
 import codec
 import sha256
-import server/scenarios { run_command, write_file }
-import ./tool { crashes, prints, read_page, set_readers, text_file, with_tool }
+import server/scenarios { CommandResult, run_command, write_file }
+import ./tool { crashes, prints, prompt, read_page, set_readers, text_file, with_tool }
 
 with scenarios
 
@@ -80,5 +80,36 @@ test "a passage that only an earlier release asked about is in doubt once it's s
     result = run_command("review out --again", input: "x\n")
     expect result.stdout.ends_with("\n1 doubtful passage left, 1 set aside\n")
       and text_file() == "छ ।\n"
+  })
+}
+
+test "an answer in a record with no words can be changed, and its text isn't taken as hand edited" {
+  with_tool(() => {
+    record = `{"scan_sha256": "00", "readings": [{"reader": "a", "text": "कित्ता ४५२ को सूचना"}, `
+      + `{"reader": "b", "text": "कित्ता ४५३ को सूचना"}], `
+      + `"cuts": [[0, 0], [1, 1], [2, 2], [4, 4]], "answers": [null, 1, null]}`
+    write_file("out/records/p.json", record)
+    write_file("out/text/p.txt", "कित्ता ४५३ को सूचना\n")
+    write_file("out/doubts/p.txt", "0 doubtful passages, read by a, b\n")
+
+    expect run_command("review --again out", input: "A\n") == CommandResult {
+      stdout: """
+
+        p
+        Line 1: the readers disagree about a number
+          कित्ता [?] को सूचना
+           A) a: ४५२
+          *B) b: ४५३
+        {prompt.replace("A, B, C", "A, B")}Saved.
+
+        0 doubtful passages left
+
+        """,
+    }
+
+    expect text_file("p") == "कित्ता ४५२ को सूचना\n"
+    scenarios.main_host().edit_disk(disk => {
+      expect not disk.files.keys().any(path => path.contains("edited"))
+    })
   })
 }

@@ -37,6 +37,30 @@ test "a page that nobody could read isn't written as a blank one" {
   })
 }
 
+test "a page isn't read if all that any reader prints is punctuation" {
+  with_tool(() => {
+    set_readers([crashes(), prints(""), prints("\u{c} . | ।\n")])
+    result = run_command(read_page)
+    expect result.exit_code == 1 and result.stdout == "" and text_file() is none
+    expect result.stderr.contains("no reader could read it")
+  })
+}
+
+test "a second scan of the same name is refused, and the others get the first reader's text" {
+  with_tool(() => {
+    write_file("more/p.png", "a third scan")
+    first = "\u{95b}िल्ला प्रशासन\nकार्यालय\n"
+    set_readers([prints(first), prints("ज\u{93c}िल्ला प्रशासन कार्यालय\n"), crashes()])
+    result = run_command("{read_page} more/p.png scans/q.png")
+    expect result.stdout == """
+      scans/p.png: 0 doubtful passages, read by a, b
+      scans/q.png: 0 doubtful passages, read by a, b
+
+      """
+    expect result.exit_code == 1 and result.stderr.contains("rename") and text_file() == first
+  })
+}
+
 test "a page that fails doesn't stop the others" {
   with_tool(() => {
     write_file("p.png", "a third scan")

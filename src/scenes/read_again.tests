@@ -2,8 +2,8 @@
 import exec { Script }
 import server/scenarios { CommandResult, run_command }
 import ./tool {
-  crashes, doubts_file, prints, read_command, read_page, record_file, set_readers, text_file,
-  with_tool,
+  crashes, doubts_file, prints, prompt, read_command, read_page, record_file, set_readers,
+  text_file, with_tool,
 }
 
 with scenarios
@@ -60,6 +60,35 @@ test "with no room for an earlier reader's numbers, the page stays in doubt, and
     result = run_command(read_page)
     expect result.exit_code == 1 and result.stdout == "scans/p.png: 1 doubtful passage, read by x\n"
     expect result.stderr.contains("this try found other numbers")
+  })
+}
+
+test "a page that stays with its one reading offers the clerk only that one" {
+  with_tool(() => {
+    set_readers([prints("म्याद १५ दिन\nभित्र आउनुहोला\n"), crashes(), prints("")])
+    first = run_command(read_page)
+    expect first.exit_code == 1 and first.stdout == "scans/p.png: 1 doubtful passage, read by a\n"
+    expect first.stderr.count("has no vote") == 2
+
+    set_readers(["दिन", "दीन", "दिन"].map(word => prints("म्याद १६ {word}\nभित्र आउनुहोला\n")))
+    second = run_command(read_command(readers: "d=a e=b f=c"))
+    expect second.exit_code == 1 and second.stdout == first.stdout
+    expect second.stderr.contains("remove its record to read it afresh")
+
+    asking = prompt.replace("A, B, C", "A")
+    expect run_command("review out", input: "B\nक\n") == CommandResult {
+      stdout: """
+
+        p.png
+        Line 1: only one reader could read this page
+          [?]
+          *A) a: म्याद १५ दिन भित्र आउनुहोला
+        {asking}{asking}Saved.
+
+        0 doubtful passages left
+
+        """,
+    }
   })
 }
 

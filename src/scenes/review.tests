@@ -1,8 +1,8 @@
 // The `review` command: choosing a reading, its options, and what it counts.
 import server/scenarios { CommandResult, run_command, start_command, write_file }
 import ./tool {
-  correct_by_hand, doubts_file, page_files, prints, prompt, read_command, read_page, set_readers,
-  text_file, with_read_page, with_tool,
+  correct_by_hand, crashes, doubts_file, page_files, prints, prompt, read_command, read_page,
+  set_readers, text_file, with_read_page, with_tool,
 }
 
 with scenarios
@@ -102,6 +102,41 @@ test "a damaged record doesn't hide the other pages, and a wrong folder isn't an
     expect result.exit_code == 1 and result.stderr.contains("a.png: its record is damaged")
     expect result.stdout.ends_with("2 doubtful passages left\n")
     expect run_command("review scans").exit_code == 2
+  })
+}
+
+test "the letters go to the readers that have a vote, and a damaged record doesn't stop a reply" {
+  with_tool(() => {
+    short = prints("निवेदन दिनुहोला\n")
+    set_readers([crashes(), short, prints("निवेदन दिनुहोला\nप्रमुख अधिकारी\n"), short])
+    first = run_command(read_command(readers: "a=a b=b c=c d=d"))
+    expect first.stdout == "scans/p.png: 1 doubtful passage, read by b, c, d\n"
+    expect first.exit_code == 0 and first.stderr.contains("a has no vote")
+
+    write_file("out/records/broken.json", "[")
+    result = run_command("review out", input: "ख\n")
+    expect result.exit_code == 1 and result.stderr.contains("broken: its record is damaged")
+    expect result.stdout == """
+
+      p.png
+      Line 1: only one reader found these words
+        निवेदन दिनुहोला [?]
+        *A) b: (nothing)
+         B) c: प्रमुख अधिकारी
+         C) d: (nothing)
+      {prompt}Saved.
+
+      0 doubtful passages left
+
+      """
+  })
+}
+
+test "a damaged record is reported even if the clerk quits before it" {
+  with_read_page(() => {
+    write_file("out/records/z.png.json", "[")
+    result = run_command("review out", input: "q\n")
+    expect result.exit_code == 1 and result.stderr.count("z.png: its record is damaged") == 1
   })
 }
 

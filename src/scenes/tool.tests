@@ -27,10 +27,10 @@ pub fn with_read_page(scene: fn()) {
   })
 }
 
-// Sets what the commands a, b and c do.
+// Sets what the commands a, b, c and d do.
 pub fn set_readers(scripts: [Script]) {
   Exec.scripts.clear()
-  for at, script in scripts { Exec.register(["a", "b", "c"][at], script) }
+  for at, script in scripts { Exec.register(["a", "b", "c", "d"][at], script) }
 }
 
 pub fn prints(text: Str) -> Script { Script { steps: [:read_to_end, :sleep(1s), :stdout(text)] } }
