@@ -8,9 +8,9 @@ import tasks
 import ./folder { Conflict, Folder }
 import ./page { Page }
 import ./readers { Limits, Reader }
-import ./readings { Reading }
 import ./record { Record }
 import ./report
+import ./rereading
 
 pub data Batch { out: Folder, readers: List<Reader>, limits: Limits }
 
@@ -35,12 +35,7 @@ fn Batch.read_and_report(self, scan: Path) -> Bool {
   }
 
   Console.print(printf.replace_control_chars("{scan.display()}: {report.summary(page)}"))
-  @is_finished(page)
-}
-
-// False if a reader failed, and another try might get the vote that the page lacks.
-fn Batch.is_finished(self, page: Page) -> Bool {
-  not folder.needs_rereading(page) or page.readings.size >= @readers.size
+  rereading.is_finished(page, @readers)
 }
 
 fn Batch.read(self, scan: Path) -> Page {
@@ -50,7 +45,7 @@ fn Batch.read(self, scan: Path) -> Page {
   scan_sha256 = codec.hex(sha256.sha256(image))
 
   earlier = @out.find(name, scan_sha256)
-  if earlier is some(page) and @is_finished(page) { return page }
+  if earlier is some(page) and rereading.is_finished(page, @readers) { return page }
 
   gathered = readers.gather(@readers, image, @limits)
 
@@ -60,26 +55,12 @@ fn Batch.read(self, scan: Path) -> Page {
     report.problem(scan.display(), "{failure.reader} has no vote: {failure.reason}")
   }
 
-  voting = @with_earlier(gathered.readings, earlier?.readings else [])
-  page = Page.combine(voting) else fail Unread {}
+  pooled = rereading.pool(earlier?.readings else [], gathered.readings, @readers)
+  page = Page.combine(pooled) else fail Unread {}
   kept = @out.add(name, Record { scan_sha256, page })
-  if not voting.all(reading => reading.is_covered_by(kept.readings)) {
-    report.problem(scan.display(), unused_readings)
+  if not pooled.all(reading => rereading.keeps_numbers(kept.readings, reading)) {
+    report.problem(scan.display(), report.unused_numbers)
   }
 
   kept
-}
-
-const unused_readings: Text = "this try found other numbers, but the saved readings stay,"
-  + " so check them, or remove its record to read it afresh"
-
-// A reader that only succeeded on an earlier try keeps its vote, if there's room for all such. One
-// that agrees with a new reading is left out, since it may be the same command by another name.
-fn Batch.with_earlier(self, fresh: [Reading], earlier: [Reading]) -> List<Reading> {
-  missing =
-    earlier.map(reading => reading.renewed()).filter(reading => not reading.is_replaced_by(fresh))
-  if fresh.size + missing.size > 3 { return fresh }
-  (fresh + missing).sorted_by(reading => {
-    @readers.find_where(reader => reader.name == reading.reader) else @readers.size
-  })
 }

@@ -7,10 +7,10 @@ import ./alike { Question }
 import ./answers { Answer, settles }
 import ./decision { Decision }
 import ./page { Page }
-import ./readers
-import ./readings { Reading }
+import ./readings
 import ./record { Record }
 import ./report
+import ./rereading
 import ./transcript
 import ./vote
 
@@ -91,41 +91,6 @@ fn Folder.page_for(self, name: Str, scan_sha256: Str) -> Page? {
   record.page
 }
 
-// Whether failures left it short of readings. It stays as it is once the clerk has settled any of
-// it.
-pub fn needs_rereading(page: Page) -> Bool {
-  readers.wanted(page.readings) > 0 and page.answers.all(answer => not settles(answer))
-}
-
-fn may_replace(earlier: Page, page: Page) -> Bool {
-  claim if result {
-    every answer in earlier.answers { not settles(answer) }
-  }
-
-  is_better = readers.wanted(page.readings) == 0 or page.readings.size > earlier.readings.size
-  needs_rereading(earlier)
-    and (is_better or is_update(earlier.readings, page.readings))
-    and earlier.readings.all(reading => reading.is_covered_by(page.readings))
-}
-
-// Whether a try has found something new, and loses no vote. The same output under a new name may be
-// from the same command, so that's neither.
-fn is_update(earlier: [Reading], later: [Reading]) -> Bool {
-  claim if result { earlier != later }
-
-  has_news = later.any(reading => {
-    if earlier.any(other => other.reader == reading.reader) {
-      not earlier.any(other => other.reader == reading.reader and other.text == reading.text)
-    } else {
-      not earlier.any(other => other.text == reading.text)
-    }
-  })
-
-  has_news
-    and later.size == earlier.size
-    and earlier.all(reading => reading.renewed().is_replaced_by(later))
-}
-
 // Saves a page that has just been read, unless the one that's there should stay. Returns the one
 // that's kept.
 pub fn Folder.add(self, name: Str, record: Record) -> Page {
@@ -148,14 +113,19 @@ pub fn Folder.add(self, name: Str, record: Record) -> Page {
   claim before Folder.save(_, _, saved, _) {
     last Folder.load(self, name) returned found
       and if found is some(earlier) {
-        every reading in earlier.page.readings { reading.is_covered_by(saved.page.readings) }
+        every reading in earlier.page.readings {
+          rereading.keeps_numbers(saved.page.readings, reading)
+        }
       }
   }
 
   _lock = @lock()
   if @page_for(name, record.scan_sha256) is some(earlier) {
-    stays = not may_replace(earlier, record.page)
-    report.changed_numbers(name, earlier, record.page, stays)
+    stays = not rereading.may_replace(earlier, record.page.readings)
+    for change in rereading.number_changes(earlier.readings, record.page.readings) {
+      report.problem(name, report.changed_numbers(change, stays))
+    }
+
     if stays {
       // A reply may have been cut short while the readers were at work.
       @mend(name, earlier)

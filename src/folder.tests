@@ -1,5 +1,6 @@
 import system { FakeDisk }
 import ./helpers { page_of }
+import ./readings { Reading }
 
 with Fs, Disk, FileInfo, FileControl = FakeDisk.new()
 

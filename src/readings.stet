@@ -366,19 +366,6 @@ pub fn agree(a: [Word], b: [Word]) -> Bool {
   true
 }
 
-// Whether a page with `others` can do without this reading, and hide no dispute about a number.
-// A reader's later reading takes the place of its earlier one.
-pub fn Reading.is_covered_by(self, others: [Reading]) -> Bool {
-  others.any(other => other.reader == @reader)
-    or others.any(other => agree(other.numbers(), @numbers()))
-}
-
-// Whether one of `others` is by the same reader, or has the same words, and so may be by the same
-// command under another name.
-pub fn Reading.is_replaced_by(self, others: [Reading]) -> Bool {
-  others.any(other => other.reader == @reader or agree(other.words, @words))
-}
-
 pub fn Reading.numbers(self) -> List<Word> { @renewed().words.filter(word => word.is_number) }
 
 pub fn joined(words: [Word]) -> Text { words.map(word => word.text).join(" ") }

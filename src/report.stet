@@ -3,6 +3,7 @@ import io
 import printf
 import ./page { Page }
 import ./readings { Word, agree, joined }
+import ./rereading { NumberChange }
 import ./transcript { Placed, Transcript, Wording }
 import ./typing { line_break }
 
@@ -72,16 +73,13 @@ fn words_text(words: [Placed]) -> Text { words.map(word => word.text).join(" ") 
 // A reader's output mustn't be able to control the clerk's terminal.
 fn indented(line: Str) -> Text { "  {printf.replace_control_chars(line)}\n" }
 
-// Only one of a reader's tries has a vote, so the clerk's list can't show that they differ.
-pub fn changed_numbers(name: Str, saved: Page, later: Page, saved_stays: Bool) {
+pub const unused_numbers: Text = "this try found other numbers, but the saved readings stay,"
+  + " so check them, or remove its record to read it afresh"
+
+pub fn changed_numbers(change: NumberChange, saved_stays: Bool) -> Text {
+  NumberChange { reader, before, after } = change
   outcome = if saved_stays { ", but the saved readings stay" } else { "" }
-  for reading in later.readings {
-    earlier = saved.readings.first_where(other => other.reader == reading.reader) else continue
-    (before, after) = (earlier.numbers(), reading.numbers())
-    if agree(before, after) { continue }
-    change = "{reading.reader}'s numbers differ between tries: {difference(before, after)}"
-    problem(name, change + outcome)
-  }
+  "{reader}'s numbers differ between tries: {difference(before, after)}{outcome}"
 }
 
 // Leaves out what they both begin and end with.
