@@ -1,5 +1,6 @@
 // The output folder. For a scan called NAME, it has text/NAME.txt, doubts/NAME.txt,
-// records/NAME.json and sums/NAME.txt. Several runs may use it at once.
+// records/NAME.json, sums/NAME.txt and perhaps copies in edited/. Several runs may use it at once.
+// This file says how a record may change, and its parts do the writing.
 import codec
 import io
 import sha256
@@ -13,6 +14,8 @@ import ./report
 import ./rereading
 import ./transcript
 import ./vote
+
+part folder/hand_edits, folder/saving
 
 pub type Folder { top: Path }
 
@@ -37,13 +40,6 @@ pub fn Folder.existing(top: Path) -> Folder { Folder { top } }
 fn Folder.text_path(self, name: Str) -> Path { "{@top}/text/{name}.txt" }
 fn Folder.doubts_path(self, name: Str) -> Path { "{@top}/doubts/{name}.txt" }
 fn Folder.record_path(self, name: Str) -> Path { "{@top}/records/{name}.json" }
-fn Folder.sums_path(self, name: Str) -> Path { "{@top}/sums/{name}.txt" }
-
-fn Folder.edited_path(self, name: Str, text: [u8]) -> Path {
-  "{@top}/edited/{name}.{sum_of(text).first_bytes(8)}.txt"
-}
-
-fn sum_of(text: [u8]) -> Text { codec.hex(sha256.sha256(text)) }
 
 fn read_if_there(path: Path) -> List<u8>? {
   io.read(path) catch io.Error { reason: :missing, .. } { return none }
@@ -67,19 +63,6 @@ pub fn Folder.find(self, name: Str, scan_sha256: Str) -> Page? {
   page = try @page_for(name, scan_sha256)
   @mend(name, page)
   page
-}
-
-// Takes the saved page. Its files may be missing, or be from a save that was cut short or an
-// earlier release. A text that was corrected by hand is left alone.
-fn Folder.mend(self, name: Str, page: Page) {
-  text = transcript.text_of(page)
-  is_stale = read_if_there(@text_path(name)) is not some(found)
-    or (found != text and @own_sums(name, page).has(sum_of(found)))
-  if is_stale { @save_text(name, page) }
-  @forget_other_texts(name, text)
-
-  listed = read_if_there(@doubts_path(name)) else []
-  if listed != report.doubt_list(page) { @save_doubts(name, page) }
 }
 
 fn Folder.page_for(self, name: Str, scan_sha256: Str) -> Page? {
@@ -224,134 +207,4 @@ pub fn Folder.answer_alike(self, name: Str, question: Question, decision: Decisi
   answered = alike.answer(record.page, question, decision) else return 0
   @save(name, Record { ..record, page: answered.page }, withdraws: false)
   answered.count
-}
-
-fn Folder.save(self, name: Str, record: Record, withdraws: Bool) {
-  claim if succeeds { Folder.save_text(self, name, record.page) returned _ }
-  claim if succeeds { Folder.save_record(self, name, record) returned _ }
-
-  text = transcript.text_of(record.page)
-  {
-    @prepare_for_text(name, text)
-    @save_files(name, record, withdraws)
-    @forget_other_texts(name, text)
-  } catch e {
-    // If this fails too, the next read does it, and the first failure is the one to report.
-    @mend_from_record(name) catch _ {}
-    fail e
-  }
-}
-
-fn Folder.mend_from_record(self, name: Str) {
-  record = @load(name) else return
-  io.sync_parent(@record_path(name))
-  @mend(name, record.page)
-}
-
-// After a crash partway through, the old record stands and the work is done again. The text goes
-// first, so that an old text is never left beside a list that says it has no doubts. But if an
-// answer is withdrawn the text goes last, so that it keeps the answer until the passage is in doubt
-// again.
-fn Folder.save_files(self, name: Str, record: Record, withdraws: Bool) {
-  claim if succeeds { Folder.save_text(self, name, record.page) returned _ }
-  claim if succeeds { Folder.save_record(self, name, record) returned _ }
-  claim before Folder.save_doubts(_, _, _) {
-    withdraws or Folder.save_text(self, name, record.page) returned _
-  }
-
-  claim before Folder.save_text(_, _, _) {
-    if withdraws { Folder.save_record(self, name, record) returned _ }
-  }
-
-  claim before Folder.save_record(_, _, _) {
-    Folder.save_doubts(self, name, record.page) returned _
-  }
-
-  if not withdraws { @save_text(name, record.page) }
-  @save_doubts(name, record.page)
-  @save_record(name, record)
-  if withdraws { @save_text(name, record.page) }
-}
-
-fn Folder.save_text(self, name: Str, page: Page) {
-  claim if succeeds { io.save returned _ }
-  claim before io.save(path, text, is_durable) {
-    path == @text_path(name)
-      and is_durable
-      and transcript.has_only_printed_words(page, text)
-      and transcript.has_chosen_words(page, text)
-  }
-
-  io.save(@text_path(name), transcript.text_of(page))
-}
-
-fn Folder.save_doubts(self, name: Str, page: Page) {
-  claim if succeeds { io.save returned _ }
-  claim before io.save(path, list, _) {
-    path == @doubts_path(name) and list == report.doubt_list(page)
-  }
-
-  io.save(@doubts_path(name), report.doubt_list(page))
-}
-
-fn Folder.save_record(self, name: Str, record: Record) {
-  claim if succeeds { io.save returned _ }
-  claim before io.save(path, bytes, is_durable) {
-    path == @record_path(name) and is_durable and bytes == record.encode()
-  }
-
-  io.save(@record_path(name), record.encode())
-}
-
-// A correction by hand can be just what another answer would give, so only a note tells it from a
-// text that a failed save left. sums/ has the SHA-256 of each text that this program may have left
-// there. Unless a save is unfinished, that's only the saved page's.
-fn Folder.own_sums(self, name: Str, saved: Page) -> List<Text> {
-  var sums: List<Text> = if read_if_there(@sums_path(name)) is some(noted) {
-    noted.utf8_lossy().words().map(sum => copy sum)
-  } else {
-    [sum_of(transcript.text_of_earlier_release(saved))]
-  }
-
-  sums.push_unique(sum_of(transcript.text_of(saved)))
-  sums
-}
-
-// Makes sure that whichever text a failure leaves, it's known for what it is.
-fn Folder.prepare_for_text(self, name: Str, text: Str) {
-  found = read_if_there(@text_path(name))
-  if found is some(same) and same == text { return }
-
-  var sums = if @load(name) is some(record) { @own_sums(name, record.page) } else { [] }
-  if found is some(other) and not sums.has(sum_of(other)) { @keep_hand_edit(name, other) }
-  sums.push_unique(sum_of(text))
-  @save_sums(name, sums, is_durable: true)
-}
-
-// Takes the saved page's text. From here on, any other is a correction by hand.
-fn Folder.forget_other_texts(self, name: Str, text: Str) {
-  sum = sum_of(text)
-  if read_if_there(@sums_path(name)) is some(noted) and noted == "{sum}\n" { return }
-
-  // A power cut mustn't bring back a text that has been forgotten. It may bring back the note.
-  io.sync_parent(@text_path(name))
-  @save_sums(name, [sum], is_durable: false)
-}
-
-fn Folder.save_sums(self, name: Str, sums: [Text], is_durable: Bool) {
-  claim before io.save(path, _, _) { path == @sums_path(name) }
-
-  io.make_folders("{@top}/sums", durable: is_durable)
-  io.save(@sums_path(name), sums.map(sum => "{sum}\n").join(""), durable: is_durable)
-}
-
-// If no reading is right, the clerk may well correct the text in an editor. That version is copied
-// to edited/ before it's replaced.
-fn Folder.keep_hand_edit(self, name: Str, edited: [u8]) {
-  claim before io.save(path, text, _) { path == @edited_path(name, text) }
-
-  kept = @edited_path(name, edited)
-  io.make_folders("{@top}/edited")
-  io.save(kept, edited)
-  report.problem(name, "its text had been changed, and that version is now {kept.display()}")
 }
