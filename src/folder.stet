@@ -161,20 +161,13 @@ pub fn Folder.answer(self, name: Str, seen: Page, stretch: Size, answer: Answer)
 // Gives the clerk's decision to this page's waiting passages that put the same question. Returns
 // how many of them it saved an answer for.
 pub fn Folder.answer_alike(self, name: Str, question: Question, decision: Decision) -> Size {
-  // Nothing that has been answered or set aside is changed.
+  // Only waiting passages change, so none that has been answered or set aside does.
   claim before Folder.save(_, saved_name, saved, withdraws) {
     saved_name == name
       and not withdraws
       and last Folder.load(self, name) returned some(found)
       and saved.page.readings == found.page.readings
       and saved.page.cuts == found.page.cuts
-      and every stretch, earlier in found.page.answers {
-        earlier is none or saved.page.answers[stretch] == earlier
-      }
-  }
-
-  claim before Folder.save(_, _, saved, _) {
-    last Folder.load(self, name) returned some(found)
       and every stretch, earlier in found.page.answers {
         saved.page.answers[stretch] == earlier
           or alike.is_waiting_for(question, found.page, stretch)

@@ -25,10 +25,11 @@ claim never uses files except [
   folder.Folder.keep_hand_edit,
 ]
 
-// Every record is saved by way of one of these three, whose claims keep the clerk's answers.
+// A record is only saved along with its text and its list, in the order that save_files claims.
 claim never uses folder.Folder.save_record except [folder.Folder.save_files]
 claim never uses folder.Folder.save_files except [folder.Folder.save]
 
+// Only these three save a page, and their claims keep the clerk's answers.
 claim never uses folder.Folder.save except [
   folder.Folder.add,
   folder.Folder.answer,
