@@ -7,6 +7,7 @@ import sha256
 import ./alike { Question }
 import ./answers { Answer, settles }
 import ./decision { Decision }
+import ./old_releases
 import ./page { Page }
 import ./readings
 import ./record { Record }

@@ -96,18 +96,3 @@ fn stands_for(word: Word, key: Str) -> Bool {
 fn is_speck(word: Word) -> Bool { not word.has_content() or letters.split(word.key).size <= 1 }
 
 fn is_one_digit(text: Str) -> Bool { text.char_count() == 1 and numbers.has_digit(text) }
-
-// An earlier release's texts are told from corrections by hand by this, so it must never change.
-pub fn breaks_in_earlier_release(page: Page, earlier: Size, later: Size) -> Int {
-  cuts = page.cuts
-  var witnesses = List<Size>()
-  for reader in 0..page.readings.size {
-    if [earlier, later].all(at => cuts[at][reader] < cuts[at + 1][reader]) {
-      witnesses.push(reader)
-    }
-  }
-
-  reader = witnesses.min_by(each => cuts[later][each] - cuts[earlier + 1][each]) else return 1
-  words = page.readings[reader].words
-  breaks(words[cuts[later][reader]].line - words[cuts[earlier + 1][reader] - 1].line)
-}

@@ -85,7 +85,8 @@ pub fn Page.versions(self, stretch: Size) -> List<List<Word>> {
 pub fn Page.doubt(self, stretch: Size) -> Doubt? {
   require stretch < @stretch_count()
 
-  // An earlier release may have asked about more, and the clerk can still change those answers.
+  // An answer can still be changed once the rule that asked for it is retired, as for छ before a
+  // danda.
   vote.doubt(@versions(stretch)) else @answers[stretch].map(_ => Doubt.asked_before)
 }
 

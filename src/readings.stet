@@ -27,7 +27,7 @@ pub type Reading {
   pub readonly reader: Text,
   pub readonly text: Text,
   pub readonly words: List<Word>,
-  pub readonly closes_gaps: Bool,  // It's false if an earlier release saved the reading.
+  pub readonly closes_gaps: Bool,  // It's false if a release before gap closing saved it.
 }
   // Only a Reading can vote, so nobody votes for a blank page.
   claim @words.size > 0
@@ -129,7 +129,8 @@ pub fn Reading.with_words(
   Reading { reader, text, words, closes_gaps }
 }
 
-// The same output, with the words that it has today. An earlier release may have left gaps in them.
+// The same output, with the words that it has today. They only differ if a release before gap
+// closing saved it.
 pub fn Reading.renewed(self) -> Reading {
   claim result.reader == @reader and result.text == @text and result.closes_gaps
 

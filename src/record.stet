@@ -1,30 +1,32 @@
 // What's kept about a page between runs.
 import json { Json }
-import unicode
 import ./answers { Answer }
+import ./old_releases { split_as_first_release }
 import ./page { Page }
 import ./readings { Reading, Written }
 
 pub data Record { scan_sha256: Text, page: Page }
 
-// The cuts count words, so the words are saved too. Otherwise a later version's splitting could
+// The cuts count words, so the words are saved too. Otherwise a later release's splitting could
 // move an answer. Only the first release left them out.
 data SavedReading is Json {
   reader: Text,
   text: Text,
   words: List<Written>?,
-  closes_gaps: Bool = false,  // An earlier release's page keeps its gaps, to match its text file.
+  // A page from a release before gap closing keeps its gaps, to match its text file.
+  closes_gaps: Bool = false,
 }
 
-// The cuts are saved, so that a later version's alignment can't move an answer to another passage.
+// The cuts are saved, so that a later release's alignment can't move an answer to another passage.
 data Saved {
   scan_sha256: Text,
   readings: List<SavedReading>,
   cuts: List<List<Size>>,
-  // While every answer is a chosen reader, they're saved in the form that the last release opens.
+  // While every answer is a chosen reader, they go here, so that releases before typing can open
+  // it.
   answers: List<Size?>,
-  // Otherwise they're all here. `answers` is then empty, so no earlier release will write over
-  // them.
+  // Otherwise they're all here. `answers` is then empty, so that those releases take the record for
+  // damaged, and don't write over it.
   full_answers: List<Answer?>?,
 }
 
@@ -75,21 +77,4 @@ pub proof fn answers_stay_in_place(record: Record) {
 
 fn SavedReading.restored(self) -> Reading? {
   Reading.with_words(@reader, @text, @words else split_as_first_release(@text), @closes_gaps)
-}
-
-// That release's cuts count these words. So this must never change, or share code that might.
-fn split_as_first_release(text: Str) -> List<Written> {
-  var words = List<Written>()
-  for line, content in text.trim_prefix("\u{feff}").lines() {
-    for at, piece in unicode.words(content) {
-      category = unicode.category(piece.char_list()[0])
-      if at > 0 and category is :nonspacing_mark | :spacing_mark | :enclosing_mark {
-        words[words.size - 1].text.add(" {piece}")
-      } else {
-        words.push(Written { text: piece, line })
-      }
-    }
-  }
-
-  words
 }

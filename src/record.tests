@@ -28,7 +28,8 @@ test "a damaged record is refused, or else can be shown" (position: u16, new_byt
 }
 
 // The records below are as a release wrote them. Offices have ones like them, so never regenerate
-// them. This one has every oddity that the splitting deals with, and then two answers.
+// them. This one is from the first release, which saved no words. It has every oddity that the
+// splitting deals with, and then two answers.
 const first_release = `{"scan_sha256":"00","readings":[`
   + `{"reader":"a","text":"\ufeffयो सूचन\nा जार ी\r\n\nवडा\u00a0३ मा १५ दिन"},`
   + `{"reader":"b","text":"यो सूचना जारी\n\nवडा ३ मा १६ दिन"},`
@@ -38,7 +39,7 @@ const first_release = `{"scan_sha256":"00","readings":[`
 
 fn opened(saved: Str) -> Record { Record.decode(saved) else panic("it counts as damaged") }
 
-test "a record from an earlier release keeps its answers, also once it's saved again" {
+test "a record from the first release keeps its answers, also once it's saved again" {
   record = opened(first_release)
   page = each(record, opened(record.encode())).page
   expect page.versions(5).map(words => joined(words)) == ["३", "३", "८"]

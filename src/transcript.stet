@@ -67,7 +67,15 @@ pub fn Wording.of(page: Page, stretch: Size) -> Wording {
   }
 }
 
-pub fn Transcript.of(page: Page, as_earlier_release: Bool = false) -> Transcript {
+pub fn Transcript.of(page: Page) -> Transcript {
+  claim every word in result.words { was_read(page, word.text) }
+  claim result.words.map(word => word.text) == chosen_words(page, page.stretch_count())
+
+  Transcript.with_breaks(page, (before, after) => layout.breaks_between(page, before, after))
+}
+
+// `breaks_between` gives the line breaks between two stretches, where the clerk has typed none.
+pub fn Transcript.with_breaks(page: Page, breaks_between: fn(Side, Side) -> Int) -> Transcript {
   claim every word in result.words { was_read(page, word.text) }
   claim result.words.map(word => word.text) == chosen_words(page, page.stretch_count())
 
@@ -87,13 +95,7 @@ pub fn Transcript.of(page: Page, as_earlier_release: Bool = false) -> Transcript
         line += word.breaks_before
       } else if previous is some(earlier) {
         typed = max(typed_breaks, word.breaks_before)
-        line += if typed > 0 {
-          typed
-        } else if as_earlier_release {
-          layout.breaks_in_earlier_release(page, earlier.stretch, stretch)
-        } else {
-          layout.breaks_between(page, earlier, side)
-        }
+        line += if typed > 0 { typed } else { breaks_between(earlier, side) }
       }
 
       words.push(Placed { text: word.text, line })
@@ -140,17 +142,12 @@ pub fn text_of(page: Page) -> Text {
   transcript.text()
 }
 
-// What a release from before sums/ would have put there.
-pub fn text_of_earlier_release(page: Page) -> Text {
-  Transcript.of(page, as_earlier_release: true).text()
-}
-
 proof fn read_words_were_printed(page: Page, text: Text) {
   require was_read(page, text)
   claim has_only_printed_words(page, text)
 }
 
-fn Transcript.text(self) -> Text {
+pub fn Transcript.text(self) -> Text {
   claim result.word_list() == @words.map(word => word.text).flat_map(word => word.word_list())
 
   var text = ""

@@ -30,7 +30,7 @@ pub fn parse(page: Page, stretch: Size, passage: Str) -> Typed {
   for word in written {
     invariant every earlier in words { page.may_type(stretch, earlier) }
 
-    // A page from an earlier release may only have the word with its gaps.
+    // A page from a release before gap closing may only have the word with its gaps.
     text = letters.close_gaps(word.text)
     found = vocabulary.find(text) else vocabulary.find(word.text) else fail UnreadWord { text }
     words.push(TypedWord { ..found, breaks_before: breaks(word.line - line) })

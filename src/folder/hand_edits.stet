@@ -37,7 +37,7 @@ fn Folder.own_sums(self, name: Str, saved: Page) -> List<Text> {
   var sums: List<Text> = if read_if_there(@sums_path(name)) is some(noted) {
     noted.utf8_lossy().words().map(sum => copy sum)
   } else {
-    [sum_of(transcript.text_of_earlier_release(saved))]
+    [sum_of(old_releases.text_before_sums(saved))]
   }
 
   sums.push_unique(sum_of(transcript.text_of(saved)))

@@ -32,33 +32,33 @@ test "a text whose record was removed is kept when the page is read afresh" {
   expect io.read_text(out.edited_path("p", "८\n")) == "८\n"
 }
 
-// The last release put गोरखा on the second row, and kept no sums.
+// Releases before sums/ let the speck put गोरखा on the second row.
 const two_rows = "राम मगर गोरखा\nसीता थापा ७\n"
 const moved_down = "राम मगर\nगोरखा सीता थापा ७\n"
 
-fn add_two_rows(out: Folder, text: Str, is_old: Bool) -> Page {
+fn add_two_rows(out: Folder, text: Str, lacks_sums: Bool) -> Page {
   page = out.add("p", record_of(["राम मगर\n| सीता थापा ८", two_rows, two_rows]))
   io.save("out/text/p.txt", text)
-  if is_old { io.remove_tree("out/sums") }
+  if lacks_sums { io.remove_tree("out/sums") }
   page
 }
 
-test "the last release's line breaks are put right, and any that were made by hand stay" {
-  (found, is_old, text) = each(
+test "line breaks from before sums/ are put right, and any that were made by hand stay" {
+  (found, lacks_sums, text) = each(
     (moved_down, true, two_rows),
     (moved_down, false, moved_down),
     ("राम मगर\nगोरखा\nसीता थापा ७\n", true, "राम मगर\nगोरखा\nसीता थापा ७\n"),
   )
 
   out = Folder.create("out")
-  _ = add_two_rows(out, found, is_old)
+  _ = add_two_rows(out, found, lacks_sums)
   _ = out.find("p", "00")
   expect io.read_text("out/text/p.txt") == text
 }
 
-test "an answer doesn't take the last release's line breaks for a correction by hand" {
+test "an answer doesn't take line breaks from before sums/ for a correction by hand" {
   out = Folder.create("out")
-  page = add_two_rows(out, moved_down, is_old: true)
+  page = add_two_rows(out, moved_down, lacks_sums: true)
   _ = out.answer("p", page, page.open_doubts()[0], :chosen(1))
   expect io.read_text("out/text/p.txt") == two_rows and not io.exists("out/edited")
 }

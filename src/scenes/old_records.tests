@@ -1,4 +1,4 @@
-// Pages from the releases that didn't close gaps, and that took छ before a danda for a number.
+// Pages that old releases saved. old_releases.stet says what each of those lacked.
 import codec
 import sha256
 import server/scenarios { CommandResult, run_command, write_file }
@@ -6,7 +6,7 @@ import ./tool { crashes, prints, prompt, read_page, set_readers, text_file, with
 
 with scenarios
 
-// Saves a page as the last release did, which left gaps open. Each reader has one line of `words`.
+// Saves a page as releases before gap closing did. Each reader has one line of `words`.
 fn save_old_page(readers: [(Str, List<Str>)], cuts: Str, answers: Str, text: Str) {
   saved = readers.map(((name, words)) => {
     written = words.map(word => `{"text":"` + word + `","line":0}`).join(",")
@@ -48,7 +48,7 @@ test "a saved reading has its gaps closed when it votes on a page that's read ag
   })
 }
 
-test "a word that an earlier release saved with a gap can be typed as it's shown" {
+test "a word that was saved with a gap can be typed as it's shown" {
   with_tool(() => {
     old_readers: List<(Str, List<Str>)> = [("a", ["सूचन ा", "३"]), ("b", ["सुचना", "८"])]
     save_old_page(old_readers, "[[0,0],[1,1],[2,2]]", "[null,1]", "सूचन ा ८\n")
@@ -73,7 +73,7 @@ test "a saved answer about छ before a danda stands, and can still be changed" 
   })
 }
 
-test "a passage that only an earlier release asked about is in doubt once it's set aside" {
+test "a passage that only the old rule on छ asked about is in doubt once it's set aside" {
   with_tool(() => {
     old_readers: List<(Str, List<Str>)> = [("a", ["छ", "।"]), ("b", ["छ।"]), ("c", ["छ", "।"])]
     save_old_page(old_readers, "[[0,0,0],[2,1,2]]", "[1]", "छ।\n")
