@@ -2,7 +2,8 @@
 import ./answers { Answer, settles }
 import ./decision { Decision }
 import ./page { Page }
-import ./readings { Word, Written, agree, same_words }
+import ./readings { Word, agree, same_words }
+import ./splitting { Written }
 import ./transcript { Transcript }
 import ./typing { UnreadWord }
 import ./vote

@@ -9,7 +9,7 @@
 import unicode
 import ./answers { breaks }
 import ./page { Page }
-import ./readings { Written }
+import ./splitting { Written }
 import ./transcript { Transcript }
 
 // The first release's cuts count these words. So this must never change, or share code that might.

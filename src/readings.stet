@@ -1,14 +1,10 @@
 // What one reader made of a page, as a list of words.
-import json { Json }
 import unicode
 import unicode/forms
+import ./escapes
 import ./letters
 import ./numbers
-
-// A word as it was split off, before anything is worked out from it.
-pub data Written { text: Text, line: Size }
-
-pub Written is Json
+import ./splitting { Written, printed_words }
 
 pub type Word {
   pub readonly printed: Text,  // As the reader wrote it, with one space before a strayed mark.
@@ -74,36 +70,11 @@ pub fn Reading.of(reader: Str, text: Str) -> Reading? {
   claim if result is some(reading) { reading.closes_gaps }
 
   if is_blank(text) { return none }
-  Reading.with_words(reader, text, split(text), closes_gaps: true)
+  Reading.with_words(reader, text, splitting.split(text), closes_gaps: true)
     else panic("splitting keeps every word")
 }
 
-pub fn is_blank(text: Str) -> Bool { not has_letter_or_digit(what_shows(text)) }
-
-// Leaves out a terminal's escape sequences, and characters that have no shape.
-fn what_shows(text: Str) -> Text {
-  var shown = ""
-  for at, part in text.split('\u{1b}').list() {
-    rest = if at == 0 { part } else { after_sequence(part) }
-    for c in rest.chars {
-      if not unicode.is_default_ignorable(c) { shown.push_char(c) }
-    }
-  }
-
-  shown
-}
-
-// Takes what follows an escape character, and skips the sequence that it begins (ECMA-48).
-fn after_sequence(part: Str) -> Str {
-  if part.starts_with("]") { return part.cut('\u{7}').1 else "" }
-  (_, from_last) = if part.strip_prefix("[") is some(parameters) {
-    unicode.split_prefix_where(parameters, c => c is ' '..='?')
-  } else {
-    unicode.split_prefix_where(part, c => c is ' '..='/')
-  }
-
-  from_last.trim_prefix(from_last.first_bytes(1))
-}
+pub fn is_blank(text: Str) -> Bool { not has_letter_or_digit(escapes.what_shows(text)) }
 
 // Takes a text that has been split already. Returns none if these aren't its words.
 pub fn Reading.with_words(
@@ -134,7 +105,7 @@ pub fn Reading.with_words(
 pub fn Reading.renewed(self) -> Reading {
   claim result.reader == @reader and result.text == @text and result.closes_gaps
 
-  words = words_from(split(@text), closes_gaps: true)
+  words = words_from(splitting.split(@text), closes_gaps: true)
   if words.is_empty() or not is_split_of(@text, words) { panic("splitting keeps every word") }
   Reading { ..self, words, closes_gaps: true }
 }
@@ -196,54 +167,6 @@ fn is_split_of(text: Str, words: [Word]) -> Bool {
   pieces == printed_words(text)
     and words.all(word => not word.printed.trim().is_empty())
     and every at in 1..words.size { words[at - 1].line <= words[at].line }
-}
-
-// All that stands between the spaces of a reader's output.
-pub fn printed_words(text: Str) -> List<Text> {
-  lines(text).flat_map(line => unicode.words(line).map(piece => copy piece))
-}
-
-fn lines(text: Str) -> List<Str> { text.trim_prefix("\u{feff}").lines() }
-
-// Readers sometimes put a space or a line break before a vowel sign. The sign stays in its letter's
-// word, so that no vote can keep one and drop the other.
-pub fn split(text: Str) -> List<Written> {
-  claim every at in 1..result.size { not letters.is_led_by_mark(result[at].text) }
-
-  var words = List<Written>(), line = 0
-  for content in lines(text) {
-    pieces = unicode.words(content)
-    for piece in pieces {
-      if letters.starts_with_mark(piece) and not words.is_empty() {
-        at = word_for_mark(words)
-        rest = (words.split_off(at + 1).map(word => word.text) + [piece]).join(" ")
-        proof letters.only_the_first_piece_leads(words[at].text, rest)
-        words[at].text.add(" {rest}")
-      } else {
-        words.push(Written { text: piece, line })
-      }
-    }
-
-    // A line that has all been moved up mustn't leave a blank one behind.
-    if pieces.is_empty() or words.last()?.line == line { line += 1 }
-  }
-
-  words
-}
-
-// The word that a strayed mark joins. It's the last, but invisible ones don't keep it from a
-// letter.
-fn word_for_mark(words: [Written]) -> Size {
-  require not words.is_empty()
-  claim result < words.size
-
-  for at, word in reverse words {
-    last = letters.last_shown(word.text) else continue
-    if letters.takes_marks(last) { return at }
-    break
-  }
-
-  words.size - 1
 }
 
 // For each word, whether it has digits, or only punctuation leads from it to some on its line.

@@ -3,7 +3,8 @@ import json { Json }
 import ./answers { Answer }
 import ./old_releases { split_as_first_release }
 import ./page { Page }
-import ./readings { Reading, Written }
+import ./readings { Reading }
+import ./splitting { Written }
 
 pub data Record { scan_sha256: Text, page: Page }
 

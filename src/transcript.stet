@@ -3,7 +3,7 @@ import ./answers { Breaks, breaks }
 import ./layout { Side }
 import ./letters
 import ./page { Page }
-import ./readings { printed_words }
+import ./splitting { printed_words }
 
 // Lines are counted from 1.
 pub data Placed { text: Text, line: Int }

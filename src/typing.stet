@@ -4,7 +4,7 @@ import ./answers { Typed, TypedWord, breaks }
 import ./letters
 import ./numbers
 import ./page { Page }
-import ./readings
+import ./splitting
 
 pub const line_break = "//"
 
@@ -24,7 +24,7 @@ pub fn parse(page: Page, stretch: Size, passage: Str) -> Typed {
 
   pieces = unicode.words(passage)
   written =
-    readings.split(pieces.map(piece => if piece == line_break { "\n" } else { piece }).join(" "))
+    splitting.split(pieces.map(piece => if piece == line_break { "\n" } else { piece }).join(" "))
   vocabulary = Vocabulary.of(page, stretch)
   var words = List<TypedWord>(), line = 0
   for word in written {

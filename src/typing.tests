@@ -1,5 +1,6 @@
 import ./helpers { Token, generated_readings, page_of }
 import ./record { Record }
+import ./splitting
 import ./transcript
 
 // The page's text, once these are typed for its first doubts.
@@ -93,7 +94,7 @@ test "just the words that were read are taken, and they're saved as they were ty
 ) {
   var page = Page.combine(generated_readings(outputs)) else return
   passage = tokens.first_items(each(1, 3, 100)).map(token => token.text).join(" ")
-  words = readings.split(passage).map(word => letters.close_gaps(word.text))
+  words = splitting.split(passage).map(word => letters.close_gaps(word.text))
   for stretch in page.open_doubts() {
     refused = words.first_where(word => not is_allowed(page, stretch, word))
     typed = parse(page, stretch, passage.replace("\n", "//")) catch e {
