@@ -1,6 +1,7 @@
 // Gives one decision to all of a page's waiting passages that put the same question.
 import ./answers { Answer, settles }
 import ./decision { Decision }
+import ./numbers
 import ./page { Page }
 import ./readings { Word, agree, same_words }
 import ./splitting { Written }
@@ -132,7 +133,10 @@ fn without_typed_numbers(page: Page, stretches: [Size], typed: Answer) -> List<S
   claim is_rising(result) and every stretch in result { stretches.has(stretch) }
 
   Transcript { words, starts } = Transcript.of(with_answers(page, stretches, typed))
-  is_number = readings.find_numbers(words.map(word => Written { text: word.text, line: word.line }))
+  written = words.map(word => Written { text: word.text, line: word.line })
+
+  // This goes by the text as it would be saved, which has no more gaps to close.
+  is_number = numbers.find(written, printed: written)
   stretches.filter(stretch => not is_number[starts[stretch]..starts[stretch + 1]].has(true))
 }
 

@@ -18,6 +18,8 @@ pub fn split(word: Str) -> List<Letter> {
   })
 }
 
+pub fn has_letter(text: Str) -> Bool { text.chars.any(c => unicode.is_letter(c)) }
+
 pub fn is_mark(c: Char) -> Bool {
   unicode.category(c) is :nonspacing_mark | :spacing_mark | :enclosing_mark
 }

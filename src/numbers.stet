@@ -1,6 +1,33 @@
 // Recognizes numbers. Where it errs, it should be by finding too many, which only costs a question.
 import unicode
 import ./letters
+import ./splitting { Written }
+
+// For each word, whether it's a number or part of one. `printed` has the same words as they were
+// before any gaps were closed.
+pub fn find(words: [Written], printed: [Written]) -> List<Bool> {
+  require printed.size == words.size
+  claim result.size == words.size
+  claim every at, word in words {
+    if has_digit(word.text) or is_spelled_out(word.text, precedes_danda(words, at)) { result[at] }
+  }
+
+  claim every digits in 0..words.size {
+    every sign in 0..words.size {
+      if has_digit(words[digits].text) and is_run_of_signs(words, digits, sign) { result[sign] }
+    }
+  }
+
+  has_digits = words.map(word => has_digit(word.text))
+  is_beside_digits = beside_digits(words, has_digits)
+  is_sign_of_digits = signs_of_digits(words, has_digits)
+  List.filled_by(words.size, at => {
+    is_beside_digits[at]
+      or is_sign_of_digits[at]
+      or is_spelled_out(words[at].text, precedes_danda(words, at))
+      or precedes_strayed_sign(printed[at].text)
+  })
+}
 
 // Digits of any script count, and so do such signs as ½ and Ⅳ.
 pub fn has_digit(word: Str) -> Bool {
@@ -19,6 +46,87 @@ const knows_usual_digits: Bool = usual_digits.all(c => is_digit(c))
 
 pub fn has_sign(word: Str) -> Bool {
   word.chars.any(c => c is '%' | '+' | '-' | '−' or unicode.category(c) is :currency_symbol)
+}
+
+// For each word, whether it has digits, or only punctuation leads from it to some on its line.
+// That's part of the number, as in "१२ . ५", "२०८० । ५" or "- ₹ १५".
+fn beside_digits(words: [Written], has_digits: [Bool]) -> List<Bool> {
+  require has_digits.size == words.size
+  claim result.size == words.size
+  claim every at in 0..words.size {
+    if has_digits[at] { result[at] }
+  }
+
+  var found = copy has_digits
+  for at in 1..words.size {
+    if found[at - 1] and extends_number(words[at], words[at - 1]) { found[at] = true }
+  }
+
+  for at in reverse 1..words.size {
+    if found[at] and extends_number(words[at - 1], words[at]) { found[at - 1] = true }
+  }
+
+  found
+}
+
+// For each word, whether it has digits, or only signs lead from it to some. Unlike other
+// punctuation, signs belong to a number even across a line break.
+fn signs_of_digits(words: [Written], has_digits: [Bool]) -> List<Bool> {
+  require has_digits.size == words.size
+  claim result.size == words.size
+  claim every digits in 0..words.size {
+    every sign in 0..words.size {
+      if has_digits[digits] and is_run_of_signs(words, digits, sign) { result[sign] }
+    }
+  }
+
+  var found = copy has_digits
+  for at in 1..words.size {
+    invariant every digits in 0..words.size {
+      every sign in digits..words.size {
+        if has_digits[digits]
+            and (sign == digits or sign < at)
+            and is_run_of_signs(words, digits, sign) {
+          found[sign]
+        }
+      }
+    }
+
+    if found[at - 1] and is_sign(words[at].text) { found[at] = true }
+  }
+
+  for at in reverse 1..words.size {
+    invariant every digits in 0..words.size {
+      every sign in 0..words.size {
+        if has_digits[digits]
+            and sign >= min(digits, at - 1)
+            and is_run_of_signs(words, digits, sign) {
+          found[sign]
+        }
+      }
+    }
+
+    if found[at] and is_sign(words[at - 1].text) { found[at - 1] = true }
+  }
+
+  found
+}
+
+// Whether there are only signs after the word at `from`, up to `to`, in either direction.
+spec fn is_run_of_signs(words: [Written], from: Int, to: Int) -> Bool {
+  every at, word in words {
+    if from < at <= to or to <= at < from { is_sign(word.text) }
+  }
+}
+
+fn is_sign(word: Str) -> Bool { has_sign(word) and not letters.has_letter(word) }
+
+fn extends_number(word: Written, number: Written) -> Bool {
+  word.line == number.line and not letters.has_letter(word.text)
+}
+
+pub fn precedes_danda(words: [Written], at: Size) -> Bool {
+  words.get(at + 1) is some(next) and next.line == words[at].line and next.text.starts_with("।")
 }
 
 const nepali = """
@@ -89,7 +197,7 @@ pub fn is_spelled_out(word: Str, is_before_danda: Bool = false) -> Bool {
 
 // ि is drawn before its letter, and a reader may print it there. Closing the gap in "पाँच िदन" then
 // puts it on the number, which has to count all the same. Takes the word with its gaps.
-pub fn precedes_strayed_sign(printed: Str) -> Bool {
+fn precedes_strayed_sign(printed: Str) -> Bool {
   if not printed.has(' ') { return false }
   visible = unicode.split_where(printed, c => letters.is_invisible(c)).join("")
   parts = visible.split_text(" \u{93f}")

@@ -50,7 +50,7 @@ spec fn knows_dandas(words: [Word]) -> Bool {
 spec fn keeps_sign(words: [Word], digits: Int, sign: Int) -> Bool {
   is_run = every at, word in words {
     if digits < at <= sign or sign <= at < digits {
-      numbers.has_sign(word.text) and not has_letter(word.text)
+      numbers.has_sign(word.text) and not letters.has_letter(word.text)
     }
   }
 
@@ -127,25 +127,15 @@ fn words_from(written: [Written], closes_gaps: Bool) -> List<Word> {
     }
   })
 
-  has_digits = used.map(word => numbers.has_digit(word.text))
-  is_beside_digits = beside_digits(used, has_digits)
-  is_sign_of_digits = signs_of_digits(used, has_digits)
+  is_number = numbers.find(used, printed: written)
   List.filled_by(written.size, at => Word {
     printed: written[at].text,
     text: used[at].text,
     key: unicode.nfc(used[at].text),
     line: used[at].line,
-    is_before_danda: is_before_danda(used, at),
-    is_number: is_beside_digits[at]
-      or is_sign_of_digits[at]
-      or numbers.is_spelled_out(used[at].text, is_before_danda(used, at))
-      or numbers.precedes_strayed_sign(written[at].text),
+    is_before_danda: numbers.precedes_danda(used, at),
+    is_number: is_number[at],
   })
-}
-
-// For each word of a text that has been put together, whether it's a number or part of one.
-pub fn find_numbers(written: [Written]) -> List<Bool> {
-  words_from(written, closes_gaps: false).map(word => word.is_number)
 }
 
 pub fn Reading.written(self) -> List<Written> {
@@ -169,90 +159,7 @@ fn is_split_of(text: Str, words: [Word]) -> Bool {
     and every at in 1..words.size { words[at - 1].line <= words[at].line }
 }
 
-// For each word, whether it has digits, or only punctuation leads from it to some on its line.
-// That's part of the number, as in "१२ . ५", "२०८० । ५" or "- ₹ १५".
-fn beside_digits(words: [Written], has_digits: [Bool]) -> List<Bool> {
-  require has_digits.size == words.size
-  claim result.size == words.size
-  claim every at in 0..words.size {
-    if has_digits[at] { result[at] }
-  }
-
-  var found = copy has_digits
-  for at in 1..words.size {
-    if found[at - 1] and extends_number(words[at], words[at - 1]) { found[at] = true }
-  }
-
-  for at in reverse 1..words.size {
-    if found[at] and extends_number(words[at - 1], words[at]) { found[at - 1] = true }
-  }
-
-  found
-}
-
-// For each word, whether it has digits, or only signs lead from it to some. Unlike other
-// punctuation, signs belong to a number even across a line break.
-fn signs_of_digits(words: [Written], has_digits: [Bool]) -> List<Bool> {
-  require has_digits.size == words.size
-  claim result.size == words.size
-  claim every digits in 0..words.size {
-    every sign in 0..words.size {
-      if has_digits[digits] and is_run_of_signs(words, digits, sign) { result[sign] }
-    }
-  }
-
-  var found = copy has_digits
-  for at in 1..words.size {
-    invariant every digits in 0..words.size {
-      every sign in digits..words.size {
-        if has_digits[digits]
-            and (sign == digits or sign < at)
-            and is_run_of_signs(words, digits, sign) {
-          found[sign]
-        }
-      }
-    }
-
-    if found[at - 1] and is_sign(words[at].text) { found[at] = true }
-  }
-
-  for at in reverse 1..words.size {
-    invariant every digits in 0..words.size {
-      every sign in 0..words.size {
-        if has_digits[digits]
-            and sign >= min(digits, at - 1)
-            and is_run_of_signs(words, digits, sign) {
-          found[sign]
-        }
-      }
-    }
-
-    if found[at] and is_sign(words[at - 1].text) { found[at - 1] = true }
-  }
-
-  found
-}
-
-// Whether there are only signs after the word at `from`, up to `to`, in either direction.
-spec fn is_run_of_signs(words: [Written], from: Int, to: Int) -> Bool {
-  every at, word in words {
-    if from < at <= to or to <= at < from { is_sign(word.text) }
-  }
-}
-
-fn is_sign(word: Str) -> Bool { numbers.has_sign(word) and not has_letter(word) }
-
-fn extends_number(word: Written, number: Written) -> Bool {
-  word.line == number.line and not has_letter(word.text)
-}
-
-fn is_before_danda(words: [Written], at: Size) -> Bool {
-  words.get(at + 1) is some(next) and next.line == words[at].line and next.text.starts_with("।")
-}
-
-fn has_letter(piece: Str) -> Bool { piece.chars.any(c => unicode.is_letter(c)) }
-
-fn has_letter_or_digit(text: Str) -> Bool { has_letter(text) or numbers.has_digit(text) }
+fn has_letter_or_digit(text: Str) -> Bool { letters.has_letter(text) or numbers.has_digit(text) }
 
 // Whether it's more than punctuation or a speck. A mark is, even with no letter to join.
 pub fn Word.has_content(self) -> Bool {
