@@ -36,8 +36,10 @@ claim never uses folder.Folder.save except [
   folder.Folder.answer_alike,
 ]
 
-// Output only gets a vote by way of judge, whose claims refuse a reader that failed.
-claim never uses readings.Reading.with_words except [readers.judge, folder.Folder.load]
+// Output only gets a vote by way of judge, whose claims refuse a reader that failed, or from a
+// saved record.
+claim never uses readings.Reading.of except [readers.judge]
+claim never uses readings.Reading.with_words except [folder.Folder.load]
 
 // Combines what several text recognition commands make of each scanned page.
 type Action =

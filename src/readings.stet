@@ -70,11 +70,27 @@ pub fn Reading.of(reader: Str, text: Str) -> Reading? {
   claim if result is some(reading) { reading.closes_gaps }
 
   if is_blank(text) { return none }
-  Reading.with_words(reader, text, splitting.split(text), closes_gaps: true)
-    else panic("splitting keeps every word")
+  Reading.split_from(reader, text)
 }
 
 pub fn is_blank(text: Str) -> Bool { not has_letter_or_digit(escapes.what_shows(text)) }
+
+// The same output, with the words that it has today. They only differ if a release before gap
+// closing saved it. A saved reading keeps its vote even if it would now count as blank.
+pub fn Reading.renewed(self) -> Reading {
+  claim result.reader == @reader and result.text == @text and result.closes_gaps
+
+  Reading.split_from(@reader, @text)
+}
+
+// The text has to have a word in it.
+fn Reading.split_from(reader: Str, text: Str) -> Reading {
+  claim every at in 1..result.words.size { not letters.is_led_by_mark(result.words[at].text) }
+
+  words = words_from(splitting.split(text), closes_gaps: true)
+  if words.is_empty() or not is_split_of(text, words) { panic("splitting keeps every word") }
+  Reading { reader, text, words, closes_gaps: true }
+}
 
 // Takes a text that has been split already. Returns none if these aren't its words.
 pub fn Reading.with_words(
@@ -100,17 +116,11 @@ pub fn Reading.with_words(
   Reading { reader, text, words, closes_gaps }
 }
 
-// The same output, with the words that it has today. They only differ if a release before gap
-// closing saved it.
-pub fn Reading.renewed(self) -> Reading {
-  claim result.reader == @reader and result.text == @text and result.closes_gaps
-
-  words = words_from(splitting.split(@text), closes_gaps: true)
-  if words.is_empty() or not is_split_of(@text, words) { panic("splitting keeps every word") }
-  Reading { ..self, words, closes_gaps: true }
-}
-
 fn words_from(written: [Written], closes_gaps: Bool) -> List<Word> {
+  claim result.size == written.size and every at, word in result {
+    word.printed == written[at].text and word.line == written[at].line
+  }
+
   claim every word in result {
     word.text == if closes_gaps { letters.close_gaps(word.printed) } else { word.printed }
   }

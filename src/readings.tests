@@ -32,6 +32,13 @@ test "output is a reading just when some text shows" (before: List<Unseen>, afte
   expect (Reading.of("a", output) is none) == shown.is_empty()
 }
 
+test "a saved reading can be renewed even if no text shows in it" {
+  output = Unseen.reset.text
+  saved = Reading.with_words("a", output, [Written { text: output, line: 0 }], closes_gaps: false)
+    else panic("the first release saved such readings")
+  expect saved.renewed().words == saved.words
+}
+
 test "a mark that strayed stays with its letter" {
   expect words_of("सूचन ा जार ी \u{0902}").map(word => word.text) == ["सूचना", "जारी\u{0902}"]
 }
