@@ -117,9 +117,7 @@ fn without_numbers(page: Page, stretches: [Size]) -> List<Size> {
     stretches.has(stretch) and not vote.has_number(page.versions(stretch))
   }
 
-  stretches.filter(stretch => {
-    not page.versions(stretch).any(words => words.any(word => word.is_number))
-  })
+  stretches.filter(stretch => not vote.involves_number(page.versions(stretch)))
 }
 
 // Leaves out the stretches where the typed words would make a number, as पाँच does anywhere, and %

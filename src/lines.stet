@@ -2,7 +2,7 @@
 // a line can each be paired with a neighbor, and be outvoted a word at a time. This finds such
 // lines, and makes one stretch of both copies, for the clerk.
 import ./readings { Reading }
-import ./stretches { Cut, is_agreed, versions }
+import ./stretches { Cut, versions }
 import ./vote
 
 // One reader's line, which reaches from stretch `first` to stretch `last`.
@@ -36,7 +36,7 @@ fn sections_of(all: [Reading], found: [Cut]) -> List<Int> {
   for at in 0..found.size - 1 {
     sections.push(count)
     is_whole = is_line_break(all, found[at]) and is_line_break(all, found[at + 1])
-    if is_whole and is_agreed(versions(all, found[at], found[at + 1])) { count += 1 }
+    if is_whole and vote.is_agreed(versions(all, found[at], found[at + 1])) { count += 1 }
   }
 
   sections

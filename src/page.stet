@@ -34,7 +34,7 @@ fn fits(answer: Answer, all: [Reading], start: Cut, end: Cut) -> Bool {
   match answer {
     :chosen(reader) => reader < all.size
     :typed(typed) => typed.words.all(word => may_be_typed(word, all, start, end))
-    :set_aside => all.size == 1 or not stretches.is_agreed(stretches.versions(all, start, end))
+    :set_aside => all.size == 1 or not vote.is_agreed(stretches.versions(all, start, end))
   }
 }
 

@@ -34,17 +34,13 @@ pub fn cuts(all: [Reading]) -> List<Cut> {
 fn join_agreed(all: [Reading], found: [Cut]) -> List<Cut> {
   var kept: List<Cut> = [found[0]], follows_agreed = false
   for at in 1..found.size {
-    agreed = is_agreed(versions(all, found[at - 1], found[at]))
+    agreed = vote.is_agreed(versions(all, found[at - 1], found[at]))
     if agreed and follows_agreed { kept.truncate(kept.size - 1) }
     kept.push(found[at])
     follows_agreed = agreed
   }
 
   kept
-}
-
-pub fn is_agreed(stretch: [List<Word>]) -> Bool {
-  stretch.all(version => agree(version, stretch[0]))
 }
 
 // Two readers' copies of a word can land in different stretches, and be outvoted one at a time.
@@ -54,7 +50,7 @@ fn join_misplaced_words(all: [Reading], found: [Cut]) -> List<Cut> {
   var last_outvoted = Map<Text, (Size, Int)>()  // Each word's reader and stretch.
   for at in 0..found.size - 1 {
     stretch = versions(all, found[at], found[at + 1])
-    if is_agreed(stretch) { last_outvoted = Map() }
+    if vote.is_agreed(stretch) { last_outvoted = Map() }
     for (reader, key) in outvoted_words(stretch) {
       if last_outvoted.get(key) is some((other, start)) and other != reader {
         while kept[kept.size - 1] > start { kept.truncate(kept.size - 1) }
@@ -71,19 +67,11 @@ fn join_misplaced_words(all: [Reading], found: [Cut]) -> List<Cut> {
 
 // The reader and the key of each word that the vote would drop without asking.
 fn outvoted_words(stretch: [List<Word>]) -> List<(Size, Text)> {
-  if vote.doubt(stretch) is not none { return [] }
+  reader = vote.outvoted(stretch) else return []
   used = stretch[vote.best(stretch)]
-  var dropped = List<(Size, Text)>()
-  for reader, version in stretch {
-    if agree(version, used) { continue }
-    for word in version {
-      if word.has_content() and not used.any(other => other.key == word.key) {
-        dropped.push((reader, word.key))
-      }
-    }
-  }
-
-  dropped
+  stretch[reader]
+    .filter(word => word.has_content() and not used.any(other => other.key == word.key))
+    .map(word => (reader, word.key))
 }
 
 // What each reader has between two cuts.

@@ -10,6 +10,7 @@ pub table Doubt | explanation: Str {
   asked_before  | "this was asked about before"
 }
 
+// Claims use these two to check `is_agreed` and `involves_number`, so they mustn't be merged.
 pub spec fn is_unanimous(versions: [List<Word>]) -> Bool {
   every a in versions {
     every b in versions { same_words(a, b) }
@@ -22,6 +23,14 @@ pub spec fn has_number(versions: [List<Word>]) -> Bool {
   }
 }
 
+pub fn is_agreed(versions: [List<Word>]) -> Bool {
+  versions.all(version => agree(version, versions[0]))
+}
+
+pub fn involves_number(versions: [List<Word>]) -> Bool {
+  versions.any(version => version.any(word => word.is_number))
+}
+
 pub fn doubt(versions: [List<Word>]) -> Doubt? {
   claim if versions.size >= 2 and is_unanimous(versions) { result is none }
   claim if has_number(versions) and not is_unanimous(versions) { result == :number }
@@ -32,8 +41,8 @@ pub fn doubt(versions: [List<Word>]) -> Doubt? {
   }
 
   if versions.size < 2 { return :unchecked }
-  if versions.all(version => agree(version, versions[0])) { return none }
-  if versions.any(version => version.any(word => word.is_number)) { return :number }
+  if is_agreed(versions) { return none }
+  if involves_number(versions) { return :number }
   winner = majority(versions) else return :no_majority
 
   // Two readers often miss the same faint line, so their silence only outvotes specks.
