@@ -158,6 +158,20 @@ fn Review.names(self) -> List<Text> {
   @out.names().filter(name => @wanted.is_empty() or @wanted.has(name))
 }
 
+// Returns none if the page's record is damaged, which is only reported the first time.
+fn unless_damaged<T>(
+  edit damaged: Set<Text>,
+  name: Str,
+  work: fn() -> T fails Conflict | io.Error,
+) -> T? {
+  if damaged.has(name) { return none }
+  work() catch Conflict(conflict) {
+    report.problem(name, conflict.message)
+    damaged.add(name)
+    return none
+  }
+}
+
 // Returns false if some page's record was damaged.
 pub fn Review.run(self) -> Bool {
   names = @names()
@@ -165,25 +179,14 @@ pub fn Review.run(self) -> Bool {
 
   var damaged = Set<Text>()
   for name in names {
-    goes_on = @ask_about_page(name) catch Conflict(conflict) {
-      report.problem(name, conflict.message)
-      damaged.add(name)
-      continue
-    }
-
+    goes_on = unless_damaged(edit damaged, name, () => @ask_about_page(name)) else continue
     if not goes_on { break }
   }
 
   // Nothing is counted until now, since a page can change after the clerk has gone past it.
   var left = 0, set_aside = 0
   for name in names {
-    if damaged.has(name) { continue }
-    found = @out.load(name) catch Conflict(conflict) {
-      report.problem(name, conflict.message)
-      damaged.add(name)
-      continue
-    }
-
+    found = unless_damaged(edit damaged, name, () => @out.load(name)) else continue
     page = (found else continue).page
     open = page.open_doubts()
     left += open.size
