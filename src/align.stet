@@ -19,17 +19,17 @@ pub fn columns(all: [Reading]) -> List<Column> {
   [first, second, third] = order else return draft
 
   // Where the first two leave out different things, only the third shows how their words fit
-  // together. So each passage begins with whichever pair leads to the most agreement.
+  // together. So each segment begins with whichever pair leads to the most agreement.
   var aligned = List<Column>(), done = [0; 3]
-  for passage in take passages(draft) {
+  for segment in take segments(draft) {
     var parts = List<List<Column>>()
     for reader, side in sides {
       start = done[reader]
-      done[reader] += passage.sum(column => column.cells[reader].word_count)
+      done[reader] += segment.sum(column => column.cells[reader].word_count)
       parts.push(side[start..done[reader]])
     }
 
-    var best = passage
+    var best = segment
     if best.any(column => column.cells[first] != column.cells[second]) {
       for other_order in [[first, third, second], [second, third, first]] {
         other = align_in_order(parts, other_order)
@@ -44,7 +44,7 @@ pub fn columns(all: [Reading]) -> List<Column> {
 }
 
 // Splits three readings wherever they all have the same two words before and after.
-fn passages(aligned: [Column]) -> List<List<Column>> {
+fn segments(aligned: [Column]) -> List<List<Column>> {
   var found = List<List<Column>>(), start = 0
   for at in 2..aligned.size - 1 {
     around = aligned[at - 2..at + 2]

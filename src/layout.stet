@@ -92,7 +92,8 @@ fn stands_for(word: Word, key: Str) -> Bool {
   word.key == key or not is_speck(word) or (is_one_digit(word.key) and is_one_digit(key))
 }
 
-// Punctuation, or a stray letter or digit.
+// Punctuation, or a stray letter or digit. Only line breaks overlook all of these. To the vote, a
+// lone letter is a word like any other.
 fn is_speck(word: Word) -> Bool { not word.has_content() or letters.split(word.key).size <= 1 }
 
 fn is_one_digit(text: Str) -> Bool { text.char_count() == 1 and numbers.has_digit(text) }

@@ -38,7 +38,7 @@ test "two readers don't outvote one on a number that's part of a word" {
   expect is_asked(a, b) and is_asked(b, a)
 }
 
-test "a sign isn't dropped as a speck because another stands between it and the digits" {
+test "a sign isn't outvoted because another stands between it and the digits" {
   (a, b) = each(("- ₹ १५", "₹ १५"), ("( १५ ) %", "( १५ )"))
   expect is_asked(a, b) and is_asked(b, a)
 }

@@ -58,7 +58,7 @@ spec fn keeps_sign(words: [Word], digits: Int, sign: Int) -> Bool {
 }
 
 // Returns none if no letter or digit shows in the text. For a page that they can't read, readers
-// print such things as a form feed, a few specks or a change of color.
+// print such things as a form feed, stray punctuation or a change of color.
 pub fn Reading.of(reader: Str, text: Str) -> Reading? {
   claim if result is some(reading) { reading.reader == reader and reading.text == text }
 
@@ -171,7 +171,7 @@ fn is_split_of(text: Str, words: [Word]) -> Bool {
 
 fn has_letter_or_digit(text: Str) -> Bool { letters.has_letter(text) or numbers.has_digit(text) }
 
-// Whether it's more than punctuation or a speck. A mark is, even with no letter to join.
+// Whether it's more than punctuation. A lone letter is, and so is a mark with no letter to join.
 pub fn Word.has_content(self) -> Bool {
   has_letter_or_digit(@text) or @text.chars.any(c => letters.is_mark(c))
 }

@@ -45,7 +45,7 @@ pub fn doubt(versions: [List<Word>]) -> Doubt? {
   if involves_number(versions) { return :number }
   winner = majority(versions) else return :no_majority
 
-  // Two readers often miss the same faint line, so their silence only outvotes specks.
+  // Two readers often miss the same faint line, so their silence only outvotes punctuation.
   has_content = versions.any(version => version.any(word => word.has_content()))
   if versions[winner].is_empty() and has_content { :left_out } else { none }
 }

@@ -1,7 +1,7 @@
 import ./readings { Reading }
 
-// Each is read after a word on another line, so that it can be empty or a speck. The danda keeps
-// a mark from joining that word's letter.
+// Each is read after a word on another line, so that it can be empty or punctuation. The danda
+// keeps a mark from joining that word's letter.
 fn versions_of(texts: [Str]) -> List<List<Word>> {
   texts.map(text => {
     reading = Reading.of("", "क।\n{text}") else panic("it has a letter")
@@ -32,12 +32,12 @@ test "with no majority, the first reader that has words is used for now" {
   expect outcome(["", "दिन", "दीन"]) == (1, :no_majority)
 }
 
-test "silence outvotes a speck, but not a word" {
+test "silence outvotes punctuation, but not a word" {
   expect outcome(["|", "", ""]) == (1, none)
   expect outcome(["दिन", "", ""]) == (1, :left_out)
 }
 
-test "silence doesn't outvote a mark that a speck has cut off from its letter" {
+test "silence doesn't outvote a mark that punctuation has cut off from its letter" {
   expect outcome([each("| ा", "\u{25cc}ा", "\u{200d} ा"), "", ""]) == (1, :left_out)
 }
 
