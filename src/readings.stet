@@ -76,7 +76,7 @@ pub fn Reading.of(reader: Str, text: Str) -> Reading? {
 pub fn is_blank(text: Str) -> Bool { not has_letter_or_digit(escapes.what_shows(text)) }
 
 // The same output, with the words that it has today. They only differ if a release before gap
-// closing saved it. A saved reading keeps its vote even if it would now count as blank.
+// closing saved it. Unlike `Reading.of`, this doesn't refuse output that would now count as blank.
 pub fn Reading.renewed(self) -> Reading {
   claim result.reader == @reader and result.text == @text and result.closes_gaps
 

@@ -23,8 +23,7 @@ data Saved {
   scan_sha256: Text,
   readings: List<SavedReading>,
   cuts: List<List<Size>>,
-  // While every answer is a chosen reader, they go here, so that releases before typing can open
-  // it.
+  // While every answer is a chosen reader, they go here, where releases before typing read them.
   answers: List<Size?>,
   // Otherwise they're all here. `answers` is then empty, so that those releases take the record for
   // damaged, and don't write over it.
